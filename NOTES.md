@@ -1,0 +1,14 @@
+# Notes
+
+## Open questions about the spec
+- **Whose parents may a swap exchange?** The spec doesn't say. Two parents that disagree can never be reconciled by reordering their child's list, so swaps are tried in the refused node and in its ancestors.
+- **Must a swap leave other nodes alone?** The spec only promises "that node's conflict". So a swap is checked against the refused node and all of its ancestors. One that's made in an ancestor can still reorder that ancestor's other descendants, or give them a conflict.
+
+## Rules that must always hold
+1. A node is consulted before its parents, and they're consulted in the order that I declared.
+2. Each ancestor is consulted exactly once, and nothing else is.
+3. A child never reverses an order that one of its parents established.
+4. I get the order that C3 gives, and a conflict only if no order could keep the rules above.
+5. A key comes from the first node in the order that has it, and asking for the next skips none.
+6. Each link of a conflict's chain is true of my declarations, and together they contradict each other.
+7. If I make a suggested swap, that node gets an order.
