@@ -1,0 +1,41 @@
+// Ways to write down or generate declarations.
+import lineage { Declaration, Hierarchy }
+import random
+import ./model
+
+// Reads declarations such as "O; A: O; B: A O".
+pub fn declare(text: Str) -> List<Declaration> {
+  text.split(';').map(line => {
+    (name, parents) = line.cut(':')
+    Declaration { name: name.trim(), parents: (parents else "").words().map(word => Text(word)) }
+  })
+}
+
+pub fn add_all(declarations: [Declaration]) -> Hierarchy {
+  var hierarchy = Hierarchy.new()
+  for declaration in declarations { hierarchy.add(declaration) }
+  hierarchy
+}
+
+// Declares nodes with random parents, and calls visit with each and those accepted before it. A
+// node is only kept if the model gives it an order, so one world can have many conflicts.
+pub fn each_random_node<E>(seed: u64, visit: fn([Declaration], Declaration) fails E) fails E {
+  var rng = random.new(seed), accepted = List<Declaration>()
+  for number in 0..14 {
+    var parents = accepted.map(each => each.name)
+    rng.shuffle(edit parents)
+    parents.truncate(rng.below(4))
+
+    // A parent that's listed before its own child is the commonest conflict by far. Listing the
+    // deepest first leaves room for the subtler ones.
+    if rng.below(3) > 0 {
+      parents.sort_by(name => -model.ancestors_of(accepted, name).size)
+    }
+
+    declaration = Declaration { name: "n{number}", parents }
+    visit(accepted, declaration)
+    if model.order_of(accepted + [declaration], declaration.name) is not none {
+      accepted.push(declaration)
+    }
+  }
+}
