@@ -2,6 +2,7 @@
 
 pub module
 
+import graph { Graph }
 import ./node { Id, Node, linearize }
 
 // A node, with its parents in the order that they should be consulted.
@@ -12,6 +13,8 @@ pub type Problem =
   | duplicate_node(Text)
   | unknown_parent(node: Text, parent: Text)
   | duplicate_parent(node: Text, parent: Text)
+  // Each of these nodes extends the next, and the last extends the first.
+  | cycle(List<Text>)
   | conflict(Text)
 
 Problem is Shown {
@@ -20,6 +23,7 @@ Problem is Shown {
       :duplicate_node(name) => "{name} is declared twice"
       :unknown_parent(node, parent) => "{node} extends {parent}, which isn't declared"
       :duplicate_parent(node, parent) => "{node} lists {parent} twice"
+      :cycle(names) => "a node is its own ancestor: {(names + names.first_items(1)).join(" -> ")}"
       :conflict(name) => "{name} has no lookup order"
     }
   }
@@ -41,10 +45,31 @@ pub type Hierarchy { nodes: List<Node>, ids: Map<Text, Id> }
 
 pub fn Hierarchy.new() -> Hierarchy { Hierarchy { nodes: [], ids: Map() } }
 
+// Builds a hierarchy from declarations in any order, and stops at the first problem.
+pub fn Hierarchy.of(declarations: [Declaration]) -> Hierarchy fails Problem {
+  var hierarchy = Hierarchy.new()
+  for at in parents_first(declarations) { hierarchy.add(declarations[at]) }
+  hierarchy
+}
+
+// The position of each declaration, after those of its parents.
+fn parents_first(declarations: [Declaration]) -> List<u32> fails Problem {
+  var positions = Map<Text, Int>()
+  for at, declaration in declarations {
+    if positions.put(declaration.name, at) is not none { fail :duplicate_node(declaration.name) }
+  }
+
+  parents = Graph.of_lists(declarations.map(declaration => find_parents(positions, declaration)))
+  parents.reverse_toposort() catch cycle {
+    fail :cycle(cycle.nodes.map(at => declarations[at].name))
+  }
+}
+
 // Adds a node whose parents have already been added. A refusal changes nothing.
 pub fn Hierarchy.add(edit self, declaration: Declaration) fails Problem {
   name = declaration.name
   if @has(name) { fail :duplicate_node(name) }
+  if declaration.parents.has(name) { fail :cycle([name]) }
   id = @nodes.size
   parents = find_parents(@ids, declaration)
   order = linearize(id, parents, parents.map(parent => @nodes[parent].order[..]))
