@@ -5,8 +5,9 @@ pub module
 import graph { Graph }
 import ./node { Id, Node, linearize }
 
-// A node, with its parents in the order that they should be consulted.
-pub data Declaration { name: Text, parents: List<Text> = [] }
+// A node, with its parents in the order that they should be consulted, and the keys that it
+// supplies itself.
+pub data Declaration { name: Text, parents: List<Text> = [], keys: List<Text> = [] }
 
 // Why a declaration was refused.
 pub type Problem =
@@ -30,12 +31,13 @@ Problem is Shown {
 }
 
 // Why a question couldn't be answered.
-pub type LookupError = unknown_node(Text)
+pub type LookupError = unknown_node(Text) | not_in_order(node: Text, other: Text)
 
 LookupError is Shown {
   fn text(self) -> Text {
     match self {
       :unknown_node(name) => "{name} isn't declared"
+      :not_in_order(node, other) => "{other} isn't in the lookup order of {node}"
     }
   }
 }
@@ -74,7 +76,7 @@ pub fn Hierarchy.add(edit self, declaration: Declaration) fails Problem {
   parents = find_parents(@ids, declaration)
   order = linearize(id, parents, parents.map(parent => @nodes[parent].order[..]))
     else fail :conflict(name)
-  @nodes.push(Node { name, parents, order })
+  @nodes.push(Node { name, parents, keys: Set.of(declaration.keys), order })
   @ids[name] = id
 }
 
@@ -100,6 +102,33 @@ pub fn Hierarchy.parents(self, name: Str) -> List<Text> fails LookupError {
 // Whom to consult for a node: the node itself, and then each of its ancestors.
 pub fn Hierarchy.order(self, name: Str) -> List<Text> fails LookupError {
   @names(@nodes[@id_of(name)].order)
+}
+
+// The first in a node's order to have the key, which may be the node itself.
+pub fn Hierarchy.supplier(self, name: Str, key: Str) -> Text? fails LookupError {
+  @first_with_key(@nodes[@id_of(name)].order, key)
+}
+
+// Who follows `after` in a node's order, or none if it's the last. That needn't be one of its own
+// ancestors, since the order is the node's.
+pub fn Hierarchy.next(self, name: Str, after: Str) -> Text? fails LookupError {
+  @nodes[try @order_after(name, after).first()].name
+}
+
+// The first to have the key of those that follow `after` in a node's order. It's where a call of
+// "super" in `after` would go.
+pub fn Hierarchy.next_supplier(self, name: Str, key: Str, after: Str) -> Text? fails LookupError {
+  @first_with_key(@order_after(name, after), key)
+}
+
+fn Hierarchy.order_after(self, name: Str, after: Str) -> [Id] fails LookupError {
+  order = @nodes[@id_of(name)].order[..]
+  at = order.find(@id_of(after)) else fail :not_in_order(name, after)
+  order[at + 1..]
+}
+
+fn Hierarchy.first_with_key(self, ids: [Id], key: Str) -> Text? {
+  @nodes[try ids.first_where(id => @nodes[id].keys.has(key))].name
 }
 
 fn Hierarchy.id_of(self, name: Str) -> Id fails LookupError {

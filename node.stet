@@ -5,7 +5,7 @@ import ./merge { merge }
 // lower.
 pub type Id = Int
 
-pub data Node { name: Text, parents: List<Id>, order: List<Id> }
+pub data Node { name: Text, parents: List<Id>, keys: Set<Text>, order: List<Id> }
 
 // The lookup order of a node with these parents, or none if they conflict. There's one list in
 // parent_orders for each parent.

@@ -1,0 +1,66 @@
+import lineage { Declaration, Hierarchy, LookupError }
+import random
+import ./model
+import ./samples { each_random_node }
+
+fn themes() -> Hierarchy {
+  Hierarchy.of([
+    Declaration { name: "base", keys: ["color", "font", "margin"] },
+    Declaration { name: "dark", parents: ["base"], keys: ["color"] },
+    Declaration { name: "compact", parents: ["base"], keys: ["margin", "font"] },
+    Declaration { name: "night", parents: ["dark", "compact"], keys: ["font"] },
+  ])
+}
+
+test "a key comes from the first node in the order that has it" {
+  expect themes().supplier("night", "font") == "night"
+  expect themes().supplier("night", "color") == "dark"
+  expect themes().supplier("night", "margin") == "compact"
+  expect themes().supplier("night", "border") is none
+}
+
+test "who comes next depends on whose order it is" {
+  expect themes().next("dark", after: "dark") == "base"
+  expect themes().next("night", after: "dark") == "compact"
+  expect themes().next("night", after: "base") is none
+}
+
+test "the next supplier skips the nodes that lack the key" {
+  expect themes().next_supplier("night", "font", after: "night") == "compact"
+  expect themes().next_supplier("night", "font", after: "dark") == "compact"
+  expect themes().next_supplier("night", "font", after: "compact") == "base"
+  expect themes().next_supplier("night", "font", after: "base") is none
+}
+
+test "a wrong name isn't mistaken for a missing key or the end of the order" {
+  expect themes().supplier("nite", "font") fails :unknown_node("nite")
+  expect themes().next("night", after: "drak") fails :unknown_node("drak")
+  expect themes().next("dark", after: "compact") fails :not_in_order("dark", "compact")
+  expect themes().next_supplier("dark", "font", after: "night") fails :not_in_order("dark", "night")
+  expect "{LookupError.unknown_node("A")}" == "A isn't declared"
+  expect "{LookupError.not_in_order("A", "B")}" == "B isn't in the lookup order of A"
+}
+
+test "following the suppliers visits each ancestor that has the key, in order" (seed: u64) {
+  var rng = random.new(seed)
+  each_random_node(seed, (accepted, declaration) => {
+    var all = accepted + [declaration], holders = Set<Text>()
+    order = model.order_of(all, declaration.name) else return
+    for edit each in all {
+      each.keys = if rng.below(2) == 0 { ["other", "key"] } else { ["other"] }
+      if each.keys.has("key") { holders.add(each.name) }
+    }
+
+    hierarchy = Hierarchy.of(all)
+    var visited = List<Text>(), supplier = hierarchy.supplier(declaration.name, "key")
+    while supplier is some(name) {
+      visited.push(name)
+      supplier = hierarchy.next_supplier(declaration.name, "key", after: name)
+    }
+
+    expect visited == order.filter(name => holders.has(name))
+    for at, name in order {
+      expect hierarchy.next(order[0], after: name) == order.get(at + 1)
+    }
+  })
+}
