@@ -3,7 +3,12 @@
 pub module
 
 import graph { Graph }
-import ./node { Id, Node, linearize }
+import ./conflict
+import ./node { Id, Node, ancestry, linearize }
+
+pub type Conflict = conflict.Conflict
+pub type Link = conflict.Link
+pub type Reason = conflict.Reason
 
 // A node, with its parents in the order that they should be consulted, and the keys that it
 // supplies itself.
@@ -16,7 +21,7 @@ pub type Problem =
   | duplicate_parent(node: Text, parent: Text)
   // Each of these nodes extends the next, and the last extends the first.
   | cycle(List<Text>)
-  | conflict(Text)
+  | conflict(Conflict)
 
 Problem is Shown {
   fn text(self) -> Text {
@@ -25,7 +30,7 @@ Problem is Shown {
       :unknown_parent(node, parent) => "{node} extends {parent}, which isn't declared"
       :duplicate_parent(node, parent) => "{node} lists {parent} twice"
       :cycle(names) => "a node is its own ancestor: {(names + names.first_items(1)).join(" -> ")}"
-      :conflict(name) => "{name} has no lookup order"
+      :conflict(report) => "{report}"
     }
   }
 }
@@ -75,7 +80,7 @@ pub fn Hierarchy.add(edit self, declaration: Declaration) fails Problem {
   id = @nodes.size
   parents = find_parents(@ids, declaration)
   order = linearize(id, parents, parents.map(parent => @nodes[parent].order[..]))
-    else fail :conflict(name)
+    else fail :conflict(conflict.explain(ancestry(@nodes, name, parents)))
   @nodes.push(Node { name, parents, keys: Set.of(declaration.keys), order })
   @ids[name] = id
 }

@@ -1,5 +1,5 @@
 // Ways to write down or generate declarations.
-import lineage { Declaration, Hierarchy }
+import lineage { Conflict, Declaration, Hierarchy }
 import random
 import ./model
 
@@ -21,10 +21,12 @@ pub fn add_all(declarations: [Declaration]) -> Hierarchy {
 // node is only kept if the model gives it an order, so one world can have many conflicts.
 pub fn each_random_node<E>(seed: u64, visit: fn([Declaration], Declaration) fails E) fails E {
   var rng = random.new(seed), accepted = List<Declaration>()
-  for number in 0..14 {
+  for number in 0..24 {
     var parents = accepted.map(each => each.name)
     rng.shuffle(edit parents)
-    parents.truncate(rng.below(4))
+
+    // Ties need unrelated nodes, so the first few have no parents.
+    parents.truncate(if number < 6 { 0 } else { 1 + rng.below(4) })
 
     // A parent that's listed before its own child is the commonest conflict by far. Listing the
     // deepest first leaves room for the subtler ones.
@@ -38,4 +40,9 @@ pub fn each_random_node<E>(seed: u64, visit: fn([Declaration], Declaration) fail
       accepted.push(declaration)
     }
   }
+}
+
+pub fn conflict_in(declarations: [Declaration]) -> Conflict? {
+  _ = Hierarchy.of(declarations) catch :conflict(conflict) { return conflict }
+  none
 }

@@ -1,0 +1,75 @@
+// The report on a node that has no lookup order.
+import ./chain { Fact, find_chain }
+import ./node { Id, Node }
+
+pub data Conflict {
+  node: Text,
+  // Each link's `after` is the next one's `before`, and the last leads back to the first, so no
+  // order can keep them all.
+  chain: List<Link>,
+}
+
+// One node has to come before another, because of the declaration of `declared_by`.
+pub data Link { before: Text, after: Text, declared_by: Text, reason: Reason }
+
+pub type Reason =
+  // `declared_by` is `before`, and has `after` as a parent.
+  | extends
+  // `declared_by` has both as parents, in this order.
+  | listed
+  // `declared_by` reaches `before` through its parent `first`, and `after` through a later parent,
+  // `second`. That settled its own order, which its descendants have to keep.
+  | merged(first: Text, second: Text)
+
+// The family is the `ancestry` of a refused node.
+pub fn explain(family: [Node]) -> Conflict {
+  facts = find_chain(family)
+  Conflict { node: family[family.size - 1].name, chain: facts.map(fact => link_for(family, fact)) }
+}
+
+fn link_for(family: [Node], fact: Fact) -> Link {
+  node = family[fact.by]
+  reason: Reason = match fact.cause {
+    :extends => :extends
+    :listed => :listed
+    :tie => :merged(parent_with(family, node, fact.before), parent_with(family, node, fact.after))
+  }
+
+  Link {
+    before: family[fact.before].name,
+    after: family[fact.after].name,
+    declared_by: node.name,
+    reason,
+  }
+}
+
+// The first of a node's parents to have this ancestor in its order.
+fn parent_with(family: [Node], node: Node, ancestor: Id) -> Text {
+  parent = node.parents.first_where(each => family[each].order.has(ancestor))
+    else panic("an ancestor comes from a parent")
+  family[parent].name
+}
+
+Link is Shown {
+  fn text(self) -> Text {
+    because = match @reason {
+      :extends => "extends {@after}"
+      :listed => "lists {@before} before {@after}"
+      :merged(first, second) => "lists {route(first, @before)} before {route(second, @after)}"
+    }
+
+    "{@before} comes before {@after}, because {@declared_by} {because}"
+  }
+}
+
+fn route(parent: Str, ancestor: Str) -> Text {
+  if parent == ancestor { parent } else { "{parent} (which brings in {ancestor})" }
+}
+
+Conflict is Shown {
+  fn text(self) -> Text {
+    var text = "{@node} has no lookup order, since these can't all hold:"
+    for link in @chain { text.add("\n  {link}") }
+    text
+  }
+}

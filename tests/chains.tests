@@ -1,0 +1,99 @@
+import lineage { Declaration, Link }
+import ./model
+import ./samples { conflict_in, declare, each_random_node }
+
+fn chain(declarations: Str) -> List<Text> {
+  conflict = conflict_in(declare(declarations)) else panic("no conflict")
+  conflict.chain.map(link => "{link}")
+}
+
+test "two parents disagree" {
+  expect chain("X; Y; A: X Y; B: Y X; C: A B") == [
+    "X comes before Y, because A lists X before Y",
+    "Y comes before X, because B lists Y before X",
+  ]
+}
+
+test "a parent is listed before its own descendant" {
+  expect chain("O; A: O; B: A; C: O B") == [
+    "O comes before B, because C lists O before B",
+    "B comes before A, because B extends A",
+    "A comes before O, because A extends O",
+  ]
+}
+
+test "three distant ancestors clash, though no two of them do" {
+  expect chain("X; Y; Z; A: X Y; B: Y Z; C: Z X; D: A; E: D B; F: E C") == [
+    "X comes before Y, because A lists X before Y",
+    "Y comes before Z, because B lists Y before Z",
+    "Z comes before X, because C lists Z before X",
+  ]
+}
+
+test "the parents that are listed in between are left out" {
+  expect chain("M; X; Y; A: X M Y; B: Y X; C: A B") == [
+    "X comes before Y, because A lists X before Y",
+    "Y comes before X, because B lists Y before X",
+  ]
+}
+
+test "an order that a merge settled is traced to the declaration that broke the tie" {
+  expect chain("X; Y; A: X; P: A Y; Q: Y X; R: P Q") == [
+    "X comes before Y, because P lists A (which brings in X) before Y",
+    "Y comes before X, because Q lists Y before X",
+  ]
+}
+
+fn is_listed_before(list: [Text], first: Str, second: Str) -> Bool {
+  list.find(first) is some(at) and list[at + 1..].has(second)
+}
+
+fn is_true(declarations: [Declaration], link: Link) -> Bool {
+  parents = model.parents_of(declarations, link.declared_by)
+  match link.reason {
+    :extends => link.declared_by == link.before and parents.has(link.after)
+    :listed => is_listed_before(parents, link.before, link.after)
+    :merged(first, second) => {
+      order = known_order(declarations, link.declared_by)
+      is_listed_before(parents, first, second)
+        and is_listed_before(order, link.before, link.after)
+        and known_order(declarations, first).has(link.before)
+        and known_order(declarations, second).has(link.after)
+    }
+  }
+}
+
+fn known_order(declarations: [Declaration], name: Str) -> List<Text> {
+  model.order_of(declarations, name) else panic("only the refused node lacks an order")
+}
+
+test "a chain is a loop of true links, from the node and its ancestors" (seed: u64) {
+  each_random_node(seed, (accepted, declaration) => {
+    all = accepted + [declaration]
+    conflict = conflict_in(all) else return
+    links = conflict.chain
+    expect conflict.node == declaration.name
+    expect links.size >= 2 and Set.of(links.map(link => link.before)).size == links.size
+
+    ancestors = model.ancestors_of(all, conflict.node)
+    for at, link in links {
+      expect link.after == links[(at + 1) % links.size].before
+      expect link.declared_by == conflict.node or ancestors.has(link.declared_by)
+      expect is_true(all, link)
+    }
+  })
+}
+
+test "the random declarations reach every kind of link" {
+  var extends = 0, listed = 0, merged = 0
+  for seed in 0..100 {
+    each_random_node(u64(seed), (accepted, declaration) => {
+      conflict = conflict_in(accepted + [declaration]) else return
+      extends += conflict.chain.count(link => link.reason is :extends)
+      listed += conflict.chain.count(link => link.reason is :listed)
+      merged += conflict.chain.count(link => link.reason is :merged(_, _))
+    })
+  }
+
+  expect extends >= 20 and listed >= 20 and merged >= 20
+}
