@@ -1,12 +1,16 @@
 // The report on a node that has no lookup order.
 import ./chain { Fact, find_chain }
 import ./node { Id, Node }
+import ./swaps { Exchange, exchanged, find_fixes }
 
 pub data Conflict {
   node: Text,
   // Each link's `after` is the next one's `before`, and the last leads back to the first, so no
   // order can keep them all.
   chain: List<Link>,
+  // Any one of these gives the node and all of its ancestors an order. It's empty if no single swap
+  // does.
+  swaps: List<Swap>,
 }
 
 // One node has to come before another, because of the declaration of `declared_by`.
@@ -21,10 +25,18 @@ pub type Reason =
   // `second`. That settled its own order, which its descendants have to keep.
   | merged(first: Text, second: Text)
 
+// In the parents of `node`, `first` changes places with `second`, which comes right after it.
+// `parents` is the whole list once that's done.
+pub data Swap { node: Text, first: Text, second: Text, parents: List<Text> }
+
 // The family is the `ancestry` of a refused node.
 pub fn explain(family: [Node]) -> Conflict {
   facts = find_chain(family)
-  Conflict { node: family[family.size - 1].name, chain: facts.map(fact => link_for(family, fact)) }
+  Conflict {
+    node: family[family.size - 1].name,
+    chain: facts.map(fact => link_for(family, fact)),
+    swaps: find_fixes(family, facts).map(exchange => swap_for(family, exchange)),
+  }
 }
 
 fn link_for(family: [Node], fact: Fact) -> Link {
@@ -50,6 +62,16 @@ fn parent_with(family: [Node], node: Node, ancestor: Id) -> Text {
   family[parent].name
 }
 
+fn swap_for(family: [Node], exchange: Exchange) -> Swap {
+  parents = exchanged(family, exchange).map(parent => family[parent].name)
+  Swap {
+    node: family[exchange.node].name,
+    first: parents[exchange.at + 1],
+    second: parents[exchange.at],
+    parents,
+  }
+}
+
 Link is Shown {
   fn text(self) -> Text {
     because = match @reason {
@@ -66,10 +88,21 @@ fn route(parent: Str, ancestor: Str) -> Text {
   if parent == ancestor { parent } else { "{parent} (which brings in {ancestor})" }
 }
 
+Swap is Shown {
+  fn text(self) -> Text { "in {@node}, list {@second} before {@first}" }
+}
+
 Conflict is Shown {
   fn text(self) -> Text {
     var text = "{@node} has no lookup order, since these can't all hold:"
     for link in @chain { text.add("\n  {link}") }
+    text.add(match @swaps.size {
+      0 => "\nNo single swap of neighboring parents resolves it."
+      1 => "\nThis swap resolves it:"
+      else => "\nAny one of these swaps resolves it:"
+    })
+
+    for swap in @swaps { text.add("\n  {swap}") }
     text
   }
 }

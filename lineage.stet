@@ -9,6 +9,7 @@ import ./node { Id, Node, ancestry, linearize }
 pub type Conflict = conflict.Conflict
 pub type Link = conflict.Link
 pub type Reason = conflict.Reason
+pub type Swap = conflict.Swap
 
 // A node, with its parents in the order that they should be consulted, and the keys that it
 // supplies itself.

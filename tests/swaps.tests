@@ -1,0 +1,91 @@
+import lineage { Declaration, Hierarchy, Problem, Swap }
+import ./model
+import ./samples { conflict_in, declare, each_random_node }
+
+fn report(declarations: Str) -> Text {
+  conflict = conflict_in(declare(declarations)) else panic("no conflict")
+  "{Problem.conflict(conflict)}"
+}
+
+fn swaps(declarations: Str) -> List<Text> {
+  conflict = conflict_in(declare(declarations)) else panic("no conflict")
+  conflict.swaps.map(swap => "{swap}")
+}
+
+test "a node's own parents are swapped" {
+  expect report("O; A: O; B: O A") == """
+    B has no lookup order, since these can't all hold:
+      O comes before A, because B lists O before A
+      A comes before O, because A extends O
+    This swap resolves it:
+      in B, list A before O
+    """
+}
+
+test "either of two parents that disagree can give way" {
+  expect report("X; Y; A: X Y; B: Y X; C: A B") == """
+    C has no lookup order, since these can't all hold:
+      X comes before Y, because A lists X before Y
+      Y comes before X, because B lists Y before X
+    Any one of these swaps resolves it:
+      in B, list X before Y
+      in A, list Y before X
+    """
+}
+
+test "a conflict that needs two swaps gets none" {
+  expect report("O; M; A: O; B: O M A") == """
+    B has no lookup order, since these can't all hold:
+      O comes before A, because B lists O before A
+      A comes before O, because A extends O
+    No single swap of neighboring parents resolves it.
+    """
+}
+
+test "a swap that breaks the chain but leaves a second conflict isn't suggested" {
+  expect swaps("X; Y; U; V; A: X Y U V; B: Y X V U; C: A B") == []
+}
+
+test "a swap that would give another ancestor a conflict isn't suggested" {
+  expect swaps("X; Y; A: X Y; B: Y X; D: A X Y; C: D B") == ["in B, list X before Y"]
+}
+
+test "a tie can be broken the other way" {
+  expect swaps("X; Y; A: X; P: A Y; Q: Y X; R: P Q")
+    == ["in Q, list X before Y", "in P, list Y before A"]
+}
+
+fn with_parents(declarations: [Declaration], name: Str, parents: [Text]) -> List<Declaration> {
+  declarations.map(each => if each.name == name { Declaration { name, parents } } else { each })
+}
+
+// Tries every swap in every declaration on the model.
+fn working_swaps(declarations: [Declaration], name: Str) -> List<Swap> {
+  var found = List<Swap>()
+  for _, declaration in reverse declarations {
+    for at in 1..declaration.parents.size {
+      var parents = declaration.parents
+      parents.swap(at - 1, at)
+      if model.order_of(with_parents(declarations, declaration.name, parents), name) is not none {
+        (first, second) = (parents[at], parents[at - 1])
+        found.push(Swap { node: declaration.name, first, second, parents })
+      }
+    }
+  }
+
+  found
+}
+
+test "every suggested swap works, and none that works is missed" (seed: u64) {
+  each_random_node(seed, (accepted, declaration) => {
+    all = accepted + [declaration]
+    conflict = conflict_in(all) else return
+    expect conflict.swaps == working_swaps(all, conflict.node)
+
+    ancestors = model.ancestors_of(all, conflict.node)
+    family = accepted.filter(each => ancestors.has(each.name)) + [declaration]
+    for swap in conflict.swaps {
+      expect Hierarchy.of(with_parents(family, swap.node, swap.parents)).has(conflict.node)
+    }
+  })
+}
