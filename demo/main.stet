@@ -1,0 +1,44 @@
+// A program that uses the package. It looks up a theme's settings, and then adds a theme whose
+// parents disagree and mends it with a suggested swap.
+import lineage { Declaration, Hierarchy }
+
+fn declare_themes() -> List<Declaration> {
+  [
+    Declaration { name: "base", keys: ["color", "font", "margin"] },
+    Declaration { name: "dark", parents: ["base"], keys: ["color"] },
+    Declaration { name: "compact", parents: ["base"], keys: ["color", "margin"] },
+    Declaration { name: "night", parents: ["dark", "compact"] },
+    Declaration { name: "phone", parents: ["compact", "dark"] },
+  ]
+}
+
+// Prints who supplies a key, and whom that overrides.
+fn print_suppliers(themes: Hierarchy, name: Str, key: Str) {
+  var line = "  {key}:", supplier = themes.supplier(name, key)
+  while supplier is some(theme) {
+    line.add(" {theme}")
+    supplier = themes.next_supplier(name, key, after: theme)
+  }
+
+  Console.print(line)
+}
+
+fn main() {
+  var declarations = declare_themes()
+  var themes = Hierarchy.of(declarations)
+  Console.print("night consults {themes.order("night").join(", ")}")
+  for key in ["color", "font", "margin"] { print_suppliers(themes, "night", key) }
+
+  declarations.push(Declaration { name: "bedside", parents: ["night", "phone"] })
+  themes = Hierarchy.of(declarations) catch :conflict(conflict) {
+    Console.print("{conflict}")
+    swap = conflict.swaps.first() else fail conflict
+    for edit declaration in declarations {
+      if declaration.name == swap.node { declaration.parents = swap.parents }
+    }
+
+    Hierarchy.of(declarations)
+  }
+
+  Console.print("bedside consults {themes.order("bedside").join(", ")}")
+}
