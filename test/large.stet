@@ -1,0 +1,84 @@
+// Runs large hierarchies of several shapes through the package, and prints how long each takes.
+// An argument multiplies their sizes.
+import lineage { Conflict, Declaration, Hierarchy }
+
+data WrongAnswer { shape: Text }
+
+fn node(name: Str, parents: [Text] = []) -> Declaration { Declaration { name, parents } }
+
+fn conflict_in(declarations: [Declaration]) -> Conflict {
+  _ = Hierarchy.of(declarations) catch :conflict(conflict) { return conflict }
+  panic("there's no conflict")
+}
+
+// One line of descent, with each child declared before its parent.
+fn line(size: Int) -> List<Declaration> {
+  List.filled_by(size, i => node("n{i}", if i + 1 < size { ["n{i + 1}"] } else { [] }))
+}
+
+fn many_shallow_nodes(size: Int) -> Bool {
+  var all: List<Declaration> = [Declaration { name: "base", keys: ["font"] }]
+  for i in 0..100 { all.push(node("mixin{i}", ["base"])) }
+  for i in 0..size {
+    all.push(node("n{i}", ["mixin{i % 100}", "mixin{(i + 7) % 100}"]))
+  }
+
+  hierarchy = Hierarchy.of(all)
+  hierarchy.order("n0") == ["n0", "mixin0", "mixin7", "base"]
+    and all.all(each => hierarchy.supplier(each.name, "font") == "base")
+}
+
+fn deep_line(size: Int) -> Bool {
+  all = line(size)
+  Hierarchy.of(all).order("n0") == all.map(each => each.name)
+}
+
+fn many_parents(size: Int) -> Bool {
+  parents = List.filled_by(size, i => "n{i}")
+  all = parents.map(name => node(name)) + [node("child", parents)]
+  Hierarchy.of(all).order("child")[1..] == parents
+}
+
+fn long_cycle(size: Int) -> Bool {
+  var all = line(size)
+  all[size - 1].parents = ["n0"]
+  _ = Hierarchy.of(all) catch :cycle(names) { return names.size == size }
+  false
+}
+
+fn long_chain(size: Int) -> Bool {
+  conflict = conflict_in(line(size) + [node("child", ["n{size - 1}", "n0"])])
+  conflict.chain.size == size and conflict.swaps.size == 1
+}
+
+// The slowest kind of conflict: it comes from a tie above many diamonds, so each of their swaps is
+// tried.
+fn tie_above_diamonds(size: Int) -> Bool {
+  var all: List<Declaration> = [node("top0"), node("other")]
+  for i in 0..size {
+    all.push(node("left{i}", ["top{i}"]))
+    all.push(node("right{i}", ["top{i}"]))
+    all.push(node("top{i + 1}", ["left{i}", "right{i}"]))
+  }
+
+  all.push(node("tied", ["top{size}", "other"]))
+  all.push(node("opposed", ["other", "top0"]))
+  all.push(node("child", ["tied", "opposed"]))
+  conflict_in(all).swaps.map(swap => swap.node).sorted() == ["opposed", "tied"]
+}
+
+fn run<E>(shape: Str, size: Int, is_right: fn(Int) -> Bool fails E) fails E | WrongAnswer {
+  start = Clock.monotonic()
+  if not is_right(size) { fail WrongAnswer { shape } }
+  Console.print("{shape}, {size}: {Clock.monotonic() - start}")
+}
+
+fn main() {
+  scale = if Env.args() is [arg] { arg.to_int() else panic("the scale is a number") } else { 1 }
+  run("many shallow nodes", 100_000 * scale, many_shallow_nodes)
+  run("a deep line", 2_000 * scale, deep_line)
+  run("many parents", 5_000 * scale, many_parents)
+  run("a long cycle", 100_000 * scale, long_cycle)
+  run("a long chain", 2_000 * scale, long_chain)
+  run("a tie above diamonds", 100 * scale, tie_above_diamonds)
+}
