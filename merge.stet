@@ -1,11 +1,20 @@
 // The C3 merge, on lists of numbers.
 
+part proofs/merge
+
 // Merges the lists by repeatedly taking the first head that appears in no list's tail. Returns none
 // if items remain and every head is in some tail.
 pub fn merge(lists: [[Int]]) -> List<Int>? {
+  claim result == c3(lists)
+
   var rest = copy lists, in_tails = count_tails(lists), merged = List<Int>()
-  while rest.first_where(list => is_ready(list, in_tails)) is some(list) {
-    head = list[0]
+  while find_head(rest, in_tails) is some(head) {
+    invariant counts_tails(in_tails, rest)
+    invariant match c3(rest) {
+      some(tail) => c3(lists) == merged + tail
+      none => c3(lists) is none
+    }
+
     merged.push(head)
     remove_head(edit rest, edit in_tails, head)
   }
@@ -18,23 +27,86 @@ pub fn merge(lists: [[Int]]) -> List<Int>? {
 type TailCounts = Map<Int, Int>
 
 fn count_tails(lists: [[Int]]) -> TailCounts {
+  claim counts_tails(result, lists)
+
   var in_tails = TailCounts()
-  for list in lists {
-    for at in 1..list.size { in_tails.increment(list[at]) }
+  for done, list in lists {
+    invariant counts_tails(in_tails, lists[..done])
+
+    if not list.is_empty() { count_items(edit in_tails, list[1..]) }
   }
 
   in_tails
 }
 
-fn is_ready(list: [Int], in_tails: TailCounts) -> Bool {
-  list.size > 0 and (in_tails.get(list[0]) else 0) == 0
+fn count_items(edit counts: TailCounts, items: [Int]) {
+  claim every item: Int {
+    (counts.get(item) else 0) == ((old counts).get(item) else 0) + items.count_of(item)
+  }
+
+  for done, each in items {
+    invariant every item: Int {
+      (counts.get(item) else 0) == ((old counts).get(item) else 0) + items[..done].count_of(item)
+    }
+
+    counts.get_or_insert(each, 0) += 1
+  }
+}
+
+fn find_head(lists: [[Int]], in_tails: TailCounts) -> Int? {
+  proved require counts_tails(in_tails, lists)
+  claim result == first_free_head(lists)
+
+  prove every item: Int {
+    ((in_tails.get(item) else 0) == 0) == is_in_no_tail(lists, item)
+  } by {
+    no_count_means_no_tail(lists, item)
+  }
+
+  at = try lists.find_where(list => list.size > 0 and (in_tails.get(list[0]) else 0) == 0)
+  lists[at][0]
 }
 
 fn remove_head(edit rest: List<[Int]>, edit in_tails: TailCounts, head: Int) {
+  proved require counts_tails(in_tails, rest)
+  claim rest == without_head(old rest, head)
+  claim counts_tails(in_tails, rest)
+
   for at in 0..rest.size {
+    invariant counts_tails(in_tails, rest)
+    invariant rest.size == (old rest).size
+    invariant every i in 0..rest.size {
+      rest[i] == if i < at { without_head(old rest, head)[i] } else { (old rest)[i] }
+    }
+
     list = rest[at]
     if list.first() != head { continue }
     if list.size > 1 { in_tails[list[1]] -= 1 }
     rest[at] = list[1..]
   }
+}
+
+// The merge as the spec words it.
+pub spec fn c3(lists: [[Int]]) -> [Int]? {
+  decreases lists.sum(list => list.size)
+
+  head = first_free_head(lists)
+    else return if lists.all(list => list.size == 0) { [] } else { none }
+  proof removing_a_head_shrinks(lists, head)
+  [head] + try c3(without_head(lists, head))
+}
+
+spec fn first_free_head(lists: [[Int]]) -> Int? {
+  at = try lists.find_where(list => list.size > 0 and is_in_no_tail(lists, list[0]))
+  lists[at][0]
+}
+
+spec fn is_in_no_tail(lists: [[Int]], item: Int) -> Bool {
+  every list in lists {
+    every at in 1..list.size { list[at] != item }
+  }
+}
+
+spec fn without_head(lists: [[Int]], head: Int) -> [[Int]] {
+  lists.map(list => if list.size > 0 and list[0] == head { list[1..] } else { list })
 }
