@@ -2,10 +2,24 @@
 
 part proofs/merge
 
+import ./ordering { comes_before, has_no_repeats, keeps }
+
 // Merges the lists by repeatedly taking the first head that appears in no list's tail. Returns none
 // if items remain and every head is in some tail.
 pub fn merge(lists: [[Int]]) -> List<Int>? {
   claim result == c3(lists)
+  claim if result is some(order) { keeps_all(order, lists) and adds_nothing(order, lists) }
+  claim if result is none {
+    every order: List<Int> { not keeps_all(order, lists) }
+  }
+
+  proof c3_keeps_all(lists)
+  proof c3_adds_nothing(lists)
+  prove every order: List<Int> {
+    if keeps_all(order, lists) { c3(lists) is not none }
+  } by {
+    c3_finds_an_order(lists, order)
+  }
 
   var rest = copy lists, in_tails = count_tails(lists), merged = List<Int>()
   while find_head(rest, in_tails) is some(head) {
@@ -83,6 +97,16 @@ fn remove_head(edit rest: List<[Int]>, edit in_tails: TailCounts, head: Int) {
     if list.first() != head { continue }
     if list.size > 1 { in_tails[list[1]] -= 1 }
     rest[at] = list[1..]
+  }
+}
+
+pub spec fn keeps_all(order: [Int], lists: [[Int]]) -> Bool {
+  has_no_repeats(order) and every list in lists { keeps(order, list) }
+}
+
+pub spec fn adds_nothing(order: [Int], lists: [[Int]]) -> Bool {
+  every item in order {
+    any list in lists { list.has(item) }
   }
 }
 
