@@ -4,7 +4,9 @@ pub module
 
 import graph { Graph }
 import ./conflict
-import ./node { Id, Node, ancestry, linearize }
+import ./merge { keeps_all }
+import ./node { Id, Node, ancestry, is_sound, linearize, lists_to_merge, stays_sound }
+import ./ordering { has_no_repeats }
 
 pub type Conflict = conflict.Conflict
 pub type Link = conflict.Link
@@ -50,18 +52,41 @@ LookupError is Shown {
 
 // A set of nodes, each of which has a lookup order.
 pub type Hierarchy { nodes: List<Node>, ids: Map<Text, Id> }
+  claim every id in 0..@nodes.size { is_sound(@nodes, id) }
+  claim every id, node in @nodes { @ids.get(node.name) == id }
+  claim every name, id in @ids { 0 <= id < @nodes.size and @nodes[id].name == name }
 
 pub fn Hierarchy.new() -> Hierarchy { Hierarchy { nodes: [], ids: Map() } }
 
 // Builds a hierarchy from declarations in any order, and stops at the first problem.
 pub fn Hierarchy.of(declarations: [Declaration]) -> Hierarchy fails Problem {
+  claim if succeeds {
+    every declaration in declarations { result.follows(declaration) }
+  }
+
   var hierarchy = Hierarchy.new()
-  for at in parents_first(declarations) { hierarchy.add(declarations[at]) }
+  sequence = parents_first(declarations)
+  for done, at in sequence {
+    invariant every earlier in sequence[..done] { hierarchy.follows(declarations[earlier]) }
+
+    hierarchy.add(declarations[at])
+  }
+
   hierarchy
 }
 
 // The position of each declaration, after those of its parents.
 fn parents_first(declarations: [Declaration]) -> List<u32> fails Problem {
+  claim if succeeds {
+    every at in result { at < declarations.size }
+  }
+
+  claim if succeeds {
+    every at in 0..declarations.size {
+      any each in result { each == at }
+    }
+  }
+
   var positions = Map<Text, Int>()
   for at, declaration in declarations {
     if positions.put(declaration.name, at) is not none { fail :duplicate_node(declaration.name) }
@@ -75,23 +100,47 @@ fn parents_first(declarations: [Declaration]) -> List<u32> fails Problem {
 
 // Adds a node whose parents have already been added. A refusal changes nothing.
 pub fn Hierarchy.add(edit self, declaration: Declaration) fails Problem {
+  claim succeeds == (old self).can_add(declaration)
+  claim if succeeds { @follows(declaration) } else { identical(self, old self) }
+  claim (old @nodes).is_prefix_of(@nodes)
+  claim every earlier: Declaration {
+    if (old self).follows(earlier) { @follows(earlier) }
+  }
+
   name = declaration.name
   if @has(name) { fail :duplicate_node(name) }
   if declaration.parents.has(name) { fail :cycle([name]) }
   id = @nodes.size
   parents = find_parents(@ids, declaration)
-  order = linearize(id, parents, parents.map(parent => @nodes[parent].order[..]))
+  parent_orders = parents.map(parent => @nodes[parent].order[..])
+  prove parent_orders + [parents[..]] == lists_to_merge(@nodes, parents)
+  prove parents == @ids_of(declaration.parents)
+  order = linearize(id, parents, parent_orders)
     else fail :conflict(conflict.explain(ancestry(@nodes, name, parents)))
-  @nodes.push(Node { name, parents, keys: Set.of(declaration.keys), order })
+  node = Node { name, parents, keys: Set.of(declaration.keys), order }
+  proof stays_sound(@nodes, node)
+  @nodes.push(node)
   @ids[name] = id
 }
 
 fn find_parents(ids: Map<Text, Id>, declaration: Declaration) -> List<Id> fails Problem {
+  claim succeeds
+    == (declaration.parents.all(name => ids.has(name)) and has_no_repeats(declaration.parents))
+  claim if succeeds {
+    result.size == declaration.parents.size
+      and every at, name in declaration.parents { ids.get(name) == result[at] }
+  }
+
   node = declaration.name
-  var parents = List<Id>(), seen = Set<Id>()
-  for parent in declaration.parents {
+  var parents = List<Id>(), seen = Set<Text>()
+  for done, parent in declaration.parents {
+    invariant parents.size == done
+      and every at in 0..done { ids.get(declaration.parents[at]) == parents[at] }
+    invariant every name: Text { seen.has(name) == declaration.parents[..done].has(name) }
+    invariant has_no_repeats(declaration.parents[..done])
+
     id = ids.get(parent) else fail :unknown_parent(node, parent)
-    if not seen.add(id) { fail :duplicate_parent(node, parent) }
+    if not seen.add(parent) { fail :duplicate_parent(node, parent) }
     parents.push(id)
   }
 
@@ -142,3 +191,27 @@ fn Hierarchy.id_of(self, name: Str) -> Id fails LookupError {
 }
 
 fn Hierarchy.names(self, ids: [Id]) -> List<Text> { ids.map(id => @nodes[id].name) }
+
+// The claims above are written in these terms.
+
+// The hierarchy has this node, with just these parents and keys.
+pub spec fn Hierarchy.follows(self, declaration: Declaration) -> Bool {
+  id = @ids.get(declaration.name) else return false
+  node = @nodes.get(id) else return false
+  node.parents.size == declaration.parents.size
+    and (every at, name in declaration.parents { @ids.get(name) == node.parents[at] })
+    and every key: Text { node.keys.has(key) == declaration.keys.has(key) }
+}
+
+// The name is new, the parents are known and different, and some order keeps both their sequence
+// and their own orders.
+pub spec fn Hierarchy.can_add(self, declaration: Declaration) -> Bool {
+  not @ids.has(declaration.name)
+    and declaration.parents.all(name => @ids.has(name))
+    and has_no_repeats(declaration.parents)
+    and any order: List<Int> {
+      keeps_all(order, lists_to_merge(@nodes, @ids_of(declaration.parents)))
+    }
+}
+
+spec fn Hierarchy.ids_of(self, names: [Text]) -> [Id] { names.map(name => @ids.get(name) else -1) }
