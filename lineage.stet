@@ -2,11 +2,13 @@
 
 pub module
 
+part proofs/lineage
+
 import graph { Graph }
 import ./conflict
 import ./merge { keeps_all }
 import ./node { Id, Node, ancestry, is_sound, linearize, lists_to_merge, stays_sound }
-import ./ordering { has_no_repeats }
+import ./ordering { comes_before, has_no_repeats, keeps }
 
 pub type Conflict = conflict.Conflict
 pub type Link = conflict.Link
@@ -151,28 +153,49 @@ pub fn Hierarchy.has(self, name: Str) -> Bool { @ids.has(name) }
 
 // A node's parents, as they were declared.
 pub fn Hierarchy.parents(self, name: Str) -> List<Text> fails LookupError {
+  claim succeeds == @has(name)
+
   @names(@nodes[@id_of(name)].parents)
 }
 
 // Whom to consult for a node: the node itself, and then each of its ancestors.
 pub fn Hierarchy.order(self, name: Str) -> List<Text> fails LookupError {
+  claim succeeds == @has(name)
+
   @names(@nodes[@id_of(name)].order)
 }
 
 // The first in a node's order to have the key, which may be the node itself.
 pub fn Hierarchy.supplier(self, name: Str, key: Str) -> Text? fails LookupError {
+  claim succeeds == @has(name)
+  claim if succeeds { @is_first_supplier(result, @order(name), key) }
+
   @first_with_key(@nodes[@id_of(name)].order, key)
 }
 
 // Who follows `after` in a node's order, or none if it's the last. That needn't be one of its own
 // ancestors, since the order is the node's.
 pub fn Hierarchy.next(self, name: Str, after: Str) -> Text? fails LookupError {
+  claim succeeds == (@has(name) and @order(name).has(after))
+  claim if succeeds {
+    every at, each in @order(name) {
+      if each == after { result == @order(name).get(at + 1) }
+    }
+  }
+
   @nodes[try @order_after(name, after).first()].name
 }
 
 // The first to have the key of those that follow `after` in a node's order. It's where a call of
 // "super" in `after` would go.
 pub fn Hierarchy.next_supplier(self, name: Str, key: Str, after: Str) -> Text? fails LookupError {
+  claim succeeds == (@has(name) and @order(name).has(after))
+  claim if succeeds {
+    every at, each in @order(name) {
+      if each == after { @is_first_supplier(result, @order(name)[at + 1..], key) }
+    }
+  }
+
   @first_with_key(@order_after(name, after), key)
 }
 
@@ -215,3 +238,15 @@ pub spec fn Hierarchy.can_add(self, declaration: Declaration) -> Bool {
 }
 
 spec fn Hierarchy.ids_of(self, names: [Text]) -> [Id] { names.map(name => @ids.get(name) else -1) }
+
+// The answer is the first of the names to have the key, or none if none of them has it.
+pub spec fn Hierarchy.is_first_supplier(self, answer: Text?, names: [Text], key: Str) -> Bool {
+  match names.find_where(name => @has_key(name, key)) {
+    some(at) => answer == names[at]
+    none => answer is none
+  }
+}
+
+spec fn Hierarchy.has_key(self, name: Str, key: Str) -> Bool {
+  @ids.get(name) is some(id) and @nodes.get(id) is some(node) and node.keys.has(key)
+}
