@@ -8,7 +8,7 @@ import graph { Graph }
 import ./conflict
 import ./merge { keeps_all }
 import ./node { Id, Node, ancestry, is_sound, linearize, lists_to_merge, stays_sound }
-import ./ordering { comes_before, has_no_repeats, keeps }
+import ./ordering { has_no_repeats, keeps }
 
 pub type Conflict = conflict.Conflict
 pub type Link = conflict.Link
@@ -115,7 +115,6 @@ pub fn Hierarchy.add(edit self, declaration: Declaration) fails Problem {
   id = @nodes.size
   parents = find_parents(@ids, declaration)
   parent_orders = parents.map(parent => @nodes[parent].order[..])
-  prove parent_orders + [parents[..]] == lists_to_merge(@nodes, parents)
   prove parents == @ids_of(declaration.parents)
   order = linearize(id, parents, parent_orders)
     else fail :conflict(conflict.explain(ancestry(@nodes, name, parents)))
@@ -139,7 +138,6 @@ fn find_parents(ids: Map<Text, Id>, declaration: Declaration) -> List<Id> fails 
     invariant parents.size == done
       and every at in 0..done { ids.get(declaration.parents[at]) == parents[at] }
     invariant every name: Text { seen.has(name) == declaration.parents[..done].has(name) }
-    invariant has_no_repeats(declaration.parents[..done])
 
     id = ids.get(parent) else fail :unknown_parent(node, parent)
     if not seen.add(parent) { fail :duplicate_parent(node, parent) }

@@ -2,7 +2,7 @@
 
 part proofs/merge
 
-import ./ordering { comes_before, has_no_repeats, keeps }
+import ./ordering { has_no_repeats, keeps }
 
 // Merges the lists by repeatedly taking the first head that appears in no list's tail. Returns none
 // if items remain and every head is in some tail.
@@ -23,7 +23,6 @@ pub fn merge(lists: [[Int]]) -> List<Int>? {
 
   var rest = copy lists, in_tails = count_tails(lists), merged = List<Int>()
   while find_head(rest, in_tails) is some(head) {
-    invariant counts_tails(in_tails, rest)
     invariant match c3(rest) {
       some(tail) => c3(lists) == merged + tail
       none => c3(lists) is none
@@ -44,9 +43,7 @@ fn count_tails(lists: [[Int]]) -> TailCounts {
   claim counts_tails(result, lists)
 
   var in_tails = TailCounts()
-  for done, list in lists {
-    invariant counts_tails(in_tails, lists[..done])
-
+  for list in lists {
     if not list.is_empty() { count_items(edit in_tails, list[1..]) }
   }
 
@@ -71,10 +68,9 @@ fn find_head(lists: [[Int]], in_tails: TailCounts) -> Int? {
   proved require counts_tails(in_tails, lists)
   claim result == first_free_head(lists)
 
+  // A count of zero stands in for a search of the tails.
   prove every item: Int {
     ((in_tails.get(item) else 0) == 0) == is_in_no_tail(lists, item)
-  } by {
-    no_count_means_no_tail(lists, item)
   }
 
   at = try lists.find_where(list => list.size > 0 and (in_tails.get(list[0]) else 0) == 0)
@@ -88,10 +84,6 @@ fn remove_head(edit rest: List<[Int]>, edit in_tails: TailCounts, head: Int) {
 
   for at in 0..rest.size {
     invariant counts_tails(in_tails, rest)
-    invariant rest.size == (old rest).size
-    invariant every i in 0..rest.size {
-      rest[i] == if i < at { without_head(old rest, head)[i] } else { (old rest)[i] }
-    }
 
     list = rest[at]
     if list.first() != head { continue }

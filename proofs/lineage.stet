@@ -13,8 +13,6 @@ pub proof fn a_node_precedes_its_parents(hierarchy: Hierarchy, name: Str) {
 
   id = hierarchy.ids[name]
   node = hierarchy.nodes[id]
-  prove is_sound(hierarchy.nodes, id)
-  prove lists_to_merge(hierarchy.nodes, node.parents)[node.parents.size] == node.parents
   names_keep(
     hierarchy,
     node.order[1..],
@@ -30,12 +28,8 @@ pub proof fn a_child_keeps_a_parents_order(hierarchy: Hierarchy, name: Str, pare
 
   id = hierarchy.ids[name]
   node = hierarchy.nodes[id]
-  prove is_sound(hierarchy.nodes, id)
   at = hierarchy.parents(name).find(parent) else return
-  prove hierarchy.ids.get(parent) == node.parents[at]
   inherited = hierarchy.nodes[node.parents[at]].order
-  prove is_sound(hierarchy.nodes, node.parents[at])
-  prove lists_to_merge(hierarchy.nodes, node.parents)[at] == inherited
   names_keep(
     hierarchy,
     node.order[1..],

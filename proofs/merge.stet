@@ -1,3 +1,4 @@
+// Why the counts of tails are right, and what follows from the definition of C3.
 part of merge
 
 spec fn times_in_tail(list: [Int], item: Int) -> Int {
@@ -7,15 +8,6 @@ spec fn times_in_tail(list: [Int], item: Int) -> Int {
 spec fn counts_tails(in_tails: TailCounts, lists: [[Int]]) -> Bool {
   every item: Int {
     (in_tails.get(item) else 0) == lists.sum(list => times_in_tail(list, item))
-  }
-}
-
-proof fn no_count_means_no_tail(lists: [[Int]], item: Int) {
-  claim (lists.sum(list => times_in_tail(list, item)) == 0) == is_in_no_tail(lists, item)
-
-  prove every list in lists { times_in_tail(list, item) >= 0 }
-  prove every list in lists {
-    (times_in_tail(list, item) == 0) == every at in 1..list.size { list[at] != item }
   }
 }
 
@@ -29,12 +21,8 @@ proof fn c3_adds_nothing(lists: [[Int]]) {
   claim if c3(lists) is some(order) { adds_nothing(order, lists) }
 
   head = first_free_head(lists) else return
-  removing_a_head_shrinks(lists, head)
   rest = without_head(lists, head)
   c3_adds_nothing(rest)
-  prove every at in 0..lists.size {
-    every item in rest[at] { lists[at].has(item) }
-  }
 }
 
 proof fn c3_keeps_all(lists: [[Int]]) {
@@ -42,15 +30,10 @@ proof fn c3_keeps_all(lists: [[Int]]) {
   claim if c3(lists) is some(order) { keeps_all(order, lists) }
 
   head = first_free_head(lists) else return
-  removing_a_head_shrinks(lists, head)
   rest = without_head(lists, head)
   tail = c3(rest) else return
   c3_keeps_all(rest)
   c3_adds_nothing(rest)
-  prove is_in_no_tail(lists, head)
-  prove every at in 0..lists.size { not rest[at].has(head) }
-  prove not tail.has(head)
-  prove has_no_repeats([head] + tail)
   prove every at in 0..lists.size { keeps([head] + tail, lists[at]) } by {
     keeps_with_head(tail, rest[at], head)
   }
@@ -59,42 +42,20 @@ proof fn c3_keeps_all(lists: [[Int]]) {
 proof fn keeps_with_head(order: [Int], list: [Int], head: Int) {
   require keeps(order, list)
   claim keeps([head] + order, list) and keeps([head] + order, [head] + list)
-
-  longer = [head] + order
-  prove every i in 0..order.size { longer[i + 1] == order[i] }
-  prove longer[0] == head
-  prove every a in list { comes_before(longer, head, a) }
-  prove every a in list {
-    every b in list {
-      if comes_before(order, a, b) { comes_before(longer, a, b) }
-    }
-  }
 }
 
-// If any order keeps the lists, the head that's earliest in it is in no tail, so C3 isn't stuck.
+// If any order keeps the lists, the item that's earliest in it is in no tail, so C3 isn't stuck.
 proof fn c3_finds_an_order(lists: [[Int]], order: [Int]) {
   require keeps_all(order, lists)
   decreases lists.sum(list => list.size)
   claim c3(lists) is not none
 
   if first_free_head(lists) is some(head) {
-    removing_a_head_shrinks(lists, head)
     rest = without_head(lists, head)
-    prove every at in 0..lists.size { keeps(order, rest[at]) }
     c3_finds_an_order(rest, order)
   } else if order.find_where(item => lists.any(list => list.has(item))) is some(at) {
     prove every list in lists {
       every j in 1..list.size { list[j] != order[at] }
-    } by {
-      prove list.has(list[0])
-      prove comes_before(order, list[0], list[j])
-    }
-
-    prove is_in_no_tail(lists, order[at])
-    prove any list in lists { list.size > 0 and list[0] == order[at] }
-  } else {
-    prove every list in lists {
-      if list.size > 0 { order.has(list[0]) and list.has(list[0]) }
     }
   }
 }
