@@ -12,3 +12,12 @@
 5. A key comes from the first node in the order that has it, and asking for the next skips none.
 6. Each link of a conflict's chain is true of my declarations, and together they contradict each other.
 7. If I make a suggested swap, that node gets an order.
+
+## Other rules that a user would notice
+- Names and keys are any text, even empty, and are compared byte for byte.
+- A key that a declaration lists twice counts once.
+- A node can't be changed or removed once it's added. Build a new hierarchy instead.
+- `Hierarchy.of` reports a repeated name first, then an unknown or repeated parent, then a cycle, and then a conflict.
+- A node that lists itself as a parent is a cycle.
+- A conflict shows one chain, even if there are several. It passes no node twice, but needn't be the shortest.
+- The refused node's own swaps are listed first, and any node's come before those of its ancestors.

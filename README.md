@@ -1,2 +1,92 @@
 # lineage
-A Stet package that flattens a graph of ordered parents into one lookup order for each node, by C3 merging.
+A Stet package for themes, templates, profiles and anything else that extends several parents. It flattens the parents into one lookup order for each node by C3 merging, as Python does for classes, and says which ancestor supplies a key. If there's no such order, it shows the declarations that clash, and the swaps that would fix them.
+
+Add it to your program with `stet add PATH/TO/THIS/FOLDER local/lineage`, and then:
+
+```stet
+import local/lineage { Declaration, Hierarchy }
+
+fn main() {
+  var themes = Hierarchy.of([
+    Declaration { name: "night", parents: ["dark", "compact"] },
+    Declaration { name: "phone", parents: ["compact", "dark"] },
+    Declaration { name: "dark", parents: ["base"], keys: ["color"] },
+    Declaration { name: "compact", parents: ["base"], keys: ["margin"] },
+    Declaration { name: "base", keys: ["color", "margin"] },
+  ])
+
+  Console.print(themes.order("night").join(", "))
+  Console.print(themes.supplier("night", "margin") else "nobody")
+  Console.print(themes.next_supplier("night", "margin", after: "compact") else "nobody")
+
+  bedside = Declaration { name: "bedside", parents: ["night", "phone"] }
+  themes.add(bedside) catch :conflict(conflict) { Console.print("{conflict}") }
+}
+```
+It prints:
+```text
+night, dark, compact, base
+compact
+base
+bedside has no lookup order, since these can't all hold:
+  dark comes before compact, because night lists dark before compact
+  compact comes before dark, because phone lists compact before dark
+Any one of these swaps resolves it:
+  in phone, list dark before compact
+  in night, list compact before dark
+```
+demo/main.stet goes on to make one of those swaps. Build it with `stet build demo/main.stet -o tmp/demo`.
+
+## Calls
+| Call | What it does |
+|-|-|
+| `Hierarchy.of(declarations)` | Builds a hierarchy from declarations in any order. It stops at the first problem. |
+| `Hierarchy.new()`, `add(declaration)` | Build one a node at a time, parents first. A refusal changes nothing, so you can carry on. |
+| `has(name)`, `parents(name)` | Say what was declared. |
+| `order(name)` | Lists the node and then its ancestors, in lookup order. |
+| `supplier(name, key)` | Returns the first in that order to have the key, which may be the node itself. |
+| `next(name, after)` | Returns the one that follows `after` in that order. |
+| `next_supplier(name, key, after)` | Returns the first beyond `after` to have the key, as "super" would. |
+
+The last three return none if there's nobody. A name that isn't declared, or an `after` that isn't in the order, fails with a `LookupError`. The values behind the keys stay with you. If your keys change, leave `keys` out and search `order(name)` yourself.
+
+Building fails with a `Problem`, which is `:duplicate_node`, `:unknown_parent`, `:duplicate_parent`, `:cycle` or `:conflict`. Each prints as a message.
+
+## Conflicts
+A `Conflict` has the refused `node`, a `chain` and `swaps`.
+
+Each `Link` of the chain says that `before` has to precede `after`, and the last leads back to the first. Its `reason` says how the node `declared_by` brought that about:
+- `:extends`: it's `before`, and `after` is its parent.
+- `:listed`: it lists both as parents, in that order.
+- `:merged(first, second)`: it reaches them through these two parents, and their sequence settled its own order. These only appear if the other two kinds don't explain the conflict.
+
+Each `Swap` exchanges the neighbors `first` and `second` among the parents of its `node`, which is the refused node or one of its ancestors. Its `parents` is the new list. All the swaps that work by themselves are listed, and there may be none. A swap in an ancestor can also reorder that ancestor's other descendants, or give them a conflict, so build the hierarchy again once you've made it.
+
+## What's proved
+For every hierarchy that can be built:
+- A node's order starts with the node, and has its parents in the order that they were declared.
+- It has each ancestor once, and nothing else.
+- It never reverses two nodes of a parent's order.
+- It's the order that C3 gives: always the first head that's in no list's tail.
+- `add` accepts a declaration exactly when the name is new, the parents are known and different, and some order could keep the rules above. It leaves earlier nodes alone, and a refusal changes nothing.
+- If `Hierarchy.of` succeeds, every declaration is in the result, with its parents and keys.
+- `supplier`, `next` and `next_supplier` answer as the table says, and fail only for a wrong name.
+
+These cover the calls that return. It isn't proved that no call panics.
+
+## What's checked or only tested
+Each swap is checked before it's suggested, by making it and merging again for every affected ancestor and the refused node.
+
+The rest is only tested, by examples and against a plain C3 on random hierarchies: that the swaps work and none is missed, that a chain's links are true and form a loop, which `Problem` is reported, and that `Hierarchy.of` accepts all that it should.
+
+## Size
+Every node's order is stored, so memory grows with the sum of their lengths. These times are from test/large.stet, with an argument of 5:
+
+| Hierarchy | Time |
+|-|-|
+| 500,000 nodes with three ancestors each | 0.5 s |
+| One node with 25,000 parents | 0.7 s |
+| One line of descent, 10,000 deep (400 MB of orders) | 1.7 s |
+| A conflict with a `:merged` link above 1,500 ancestors | 14 s |
+
+The last is the slow case, since every swap behind such a link is tried. Above 300 ancestors, it takes 0.15 s.
