@@ -159,6 +159,7 @@ pub fn Hierarchy.parents(self, name: Str) -> List<Text> fails LookupError {
 // Whom to consult for a node: the node itself, and then each of its ancestors.
 pub fn Hierarchy.order(self, name: Str) -> List<Text> fails LookupError {
   claim succeeds == @has(name)
+  claim if succeeds { are_names_of(@nodes, result, @nodes[@ids[name]].order) }
 
   @names(@nodes[@id_of(name)].order)
 }
@@ -247,4 +248,9 @@ pub spec fn Hierarchy.is_first_supplier(self, answer: Text?, names: [Text], key:
 
 spec fn Hierarchy.has_key(self, name: Str, key: Str) -> Bool {
   @ids.get(name) is some(id) and @nodes.get(id) is some(node) and node.keys.has(key)
+}
+
+spec fn are_names_of(nodes: [Node], names: [Text], ids: [Id]) -> Bool {
+  names.size == ids.size
+    and every at, id in ids { 0 <= id < nodes.size and names[at] == nodes[id].name }
 }

@@ -70,8 +70,3 @@ proof fn names_keep(
     are_names_of(hierarchy.nodes, list_names, list)
   claim keeps(order_names, list_names)
 }
-
-spec fn are_names_of(nodes: [Node], names: [Text], ids: [Id]) -> Bool {
-  names.size == ids.size
-    and every at, id in ids { 0 <= id < nodes.size and names[at] == nodes[id].name }
-}
