@@ -39,14 +39,3 @@ test "the order of the declarations makes no difference" (seed: u64) {
     }
   })
 }
-
-test "any declarations are either refused or all kept" (rows: List<(u8, List<u8>)>) {
-  declarations = rows.map(((name, parents)) => {
-    Declaration { name: "{name % 8}", parents: parents.map(parent => "{parent % 8}") }
-  })
-
-  hierarchy = Hierarchy.of(declarations) catch _ { return }
-  for declaration in declarations {
-    expect hierarchy.parents(declaration.name) == declaration.parents
-  }
-}

@@ -31,3 +31,31 @@ pub fn ancestors_of(declarations: [Declaration], name: Str) -> Set<Text> {
 
   ancestors
 }
+
+pub type Fault = repeated_name | bad_parent | cycle | conflict
+
+// The kind of fault that has to be reported, or none if the declarations have to be accepted.
+pub fn first_fault(declarations: [Declaration]) -> Fault? {
+  names = declarations.map(each => each.name)
+  if has_repeats(names) { return :repeated_name }
+  for declaration in declarations {
+    if has_repeats(declaration.parents) { return :bad_parent }
+    if not declaration.parents.all(parent => names.has(parent)) { return :bad_parent }
+  }
+
+  if has_cycle(declarations) { return :cycle }
+  if names.any(name => order_of(declarations, name) is none) { return :conflict }
+  none
+}
+
+pub fn has_repeats(names: [Text]) -> Bool { Set.of(names).size < names.size }
+
+// Keeps crossing out the nodes that have no parent left. Only a cycle leaves any.
+pub fn has_cycle(declarations: [Declaration]) -> Bool {
+  var left = copy declarations
+  while left.find_where(each => not left.any(other => each.parents.has(other.name))) is some(at) {
+    left.remove(at)
+  }
+
+  not left.is_empty()
+}
