@@ -84,6 +84,43 @@ test "a chain is a loop of true links, from the node and its ancestors" (seed: u
   })
 }
 
+// Whether the `:extends` and `:listed` links of a node and its ancestors form a loop by themselves.
+fn has_written_loop(declarations: [Declaration], name: Str) -> Bool {
+  family = model.ancestors_of(declarations, name).keys() + [Text(name)]
+
+  // Each member gets as its "parents" all that it has to precede.
+  var links = family.map(each => {
+    Declaration { name: each, parents: model.parents_of(declarations, each) }
+  })
+
+  for member in family {
+    parents = model.parents_of(declarations, member)
+    for edit link in links {
+      if parents.find(link.name) is some(at) { link.parents.extend(parents[at + 1..]) }
+    }
+  }
+
+  model.has_cycle(links)
+}
+
+test "a merged link appears just when the other two kinds don't explain the conflict" (seed: u64) {
+  each_random_node(seed, (accepted, declaration) => {
+    all = accepted + [declaration]
+    conflict = conflict_in(all) else return
+    has_merged = conflict.chain.any(link => link.reason is :merged(_, _))
+    expect has_merged == not has_written_loop(all, conflict.node)
+  })
+}
+
+test "a loop of written links is shown, even if one with a merged link is shorter" {
+  expect chain("X; Y; Z; W; A: X; P: A Y; Q: Y X; S: X Z; T: Z W; U: W Y; R: P Q S T U") == [
+    "X comes before Z, because S lists X before Z",
+    "Z comes before W, because T lists Z before W",
+    "W comes before Y, because U lists W before Y",
+    "Y comes before X, because Q lists Y before X",
+  ]
+}
+
 test "the random declarations reach every kind of link" {
   var extends = 0, listed = 0, merged = 0
   for seed in 0..100 {
