@@ -64,3 +64,16 @@ test "following the suppliers visits each ancestor that has the key, in order" (
     }
   })
 }
+
+test "names and keys may be empty, and are compared byte for byte" {
+  hierarchy = Hierarchy.of([
+    Declaration { name: "a", parents: ["A", "a ", ""] },
+    Declaration { name: "A", keys: ["K"] },
+    Declaration { name: "a ", keys: ["k", "k"] },
+    Declaration { name: "", keys: [""] },
+  ])
+
+  expect hierarchy.order("a") == ["a", "A", "a ", ""]
+  expect hierarchy.supplier("a", "") == "" and hierarchy.supplier("a", "k") == "a "
+  expect hierarchy.next_supplier("a", "k", after: "a ") is none
+}
