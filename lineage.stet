@@ -4,11 +4,12 @@ pub module
 
 part proofs/lineage
 
-import graph { Graph }
 import ./conflict
+import ./cycles { targets_first }
+import ./declared { extend_in_a_cycle, have_different_names, is_declared, parents_of }
 import ./merge { keeps_all }
 import ./node { Id, Node, ancestry, is_sound, linearize, lists_to_merge, stays_sound }
-import ./ordering { has_no_repeats, keeps }
+import ./ordering { has_no_repeats, has_twice, keeps }
 
 pub type Conflict = conflict.Conflict
 pub type Link = conflict.Link
@@ -78,26 +79,45 @@ pub fn Hierarchy.of(declarations: [Declaration]) -> Hierarchy fails Problem {
 }
 
 // The position of each declaration, after those of its parents.
-fn parents_first(declarations: [Declaration]) -> List<u32> fails Problem {
-  claim if succeeds {
-    every at in result { at < declarations.size }
+fn parents_first(declarations: [Declaration]) -> List<Int> fails Problem {
+  claim if fails problem {
+    problem is not :conflict(_) and is_real(declarations, problem)
   }
 
   claim if succeeds {
-    every at in 0..declarations.size {
-      any each in result { each == at }
-    }
+    have_different_names(declarations) and is_parents_first(declarations, result)
   }
+
+  positions = positions_of(declarations)
+  var graph = List<List<Int>>()
+  for done, declaration in declarations {
+    invariant graph.size == done
+      and every at in 0..done { are_found(positions, declarations[at].parents, graph[at]) }
+
+    graph.push(find_parents(positions, declaration))
+  }
+
+  match targets_first(graph) {
+    :sorted(sequence) => sequence
+    :cycle(nodes) => fail :cycle(nodes.map(at => declarations[at].name))
+  }
+}
+
+fn positions_of(declarations: [Declaration]) -> Map<Text, Int> fails Problem {
+  claim if fails problem {
+    problem is :duplicate_node(_) and is_real(declarations, problem)
+  }
+
+  claim if succeeds { are_positions(result, declarations) }
 
   var positions = Map<Text, Int>()
   for at, declaration in declarations {
+    invariant are_positions(positions, declarations[..at])
+
     if positions.put(declaration.name, at) is not none { fail :duplicate_node(declaration.name) }
   }
 
-  parents = Graph.of_lists(declarations.map(declaration => find_parents(positions, declaration)))
-  parents.reverse_toposort() catch cycle {
-    fail :cycle(cycle.nodes.map(at => declarations[at].name))
-  }
+  positions
 }
 
 // Adds a node whose parents have already been added. A refusal changes nothing.
@@ -127,9 +147,15 @@ pub fn Hierarchy.add(edit self, declaration: Declaration) fails Problem {
 fn find_parents(ids: Map<Text, Id>, declaration: Declaration) -> List<Id> fails Problem {
   claim succeeds
     == (declaration.parents.all(name => ids.has(name)) and has_no_repeats(declaration.parents))
-  claim if succeeds {
-    result.size == declaration.parents.size
-      and every at, name in declaration.parents { ids.get(name) == result[at] }
+  claim if succeeds { are_found(ids, declaration.parents, result) }
+  claim if fails problem {
+    match problem {
+      :unknown_parent(child, parent) =>
+        child == declaration.name and declaration.parents.has(parent) and not ids.has(parent)
+      :duplicate_parent(child, parent) =>
+        child == declaration.name and has_twice(declaration.parents, parent)
+      else => false
+    }
   }
 
   node = declaration.name
@@ -216,6 +242,18 @@ fn Hierarchy.names(self, ids: [Id]) -> List<Text> { ids.map(id => @nodes[id].nam
 
 // The claims above are written in these terms.
 
+// The nodes that the problem names really have it.
+pub spec fn is_real(declarations: [Declaration], problem: Problem) -> Bool {
+  match problem {
+    :duplicate_node(name) => has_twice(declarations.map(each => each.name), name)
+    :unknown_parent(node, parent) =>
+      parents_of(declarations, node).has(parent) and not is_declared(declarations, parent)
+    :duplicate_parent(node, parent) => has_twice(parents_of(declarations, node), parent)
+    :cycle(names) => has_no_repeats(names) and extend_in_a_cycle(declarations, names)
+    :conflict(_) => true
+  }
+}
+
 // The hierarchy has this node, with just these parents and keys.
 pub spec fn Hierarchy.follows(self, declaration: Declaration) -> Bool {
   id = @ids.get(declaration.name) else return false
@@ -253,4 +291,29 @@ spec fn Hierarchy.has_key(self, name: Str, key: Str) -> Bool {
 spec fn are_names_of(nodes: [Node], names: [Text], ids: [Id]) -> Bool {
   names.size == ids.size
     and every at, id in ids { 0 <= id < nodes.size and names[at] == nodes[id].name }
+}
+
+spec fn are_found(ids: Map<Text, Id>, names: [Text], found: [Id]) -> Bool {
+  has_no_repeats(names)
+    and found.size == names.size
+    and every at, name in names { ids.get(name) == found[at] }
+}
+
+spec fn are_positions(positions: Map<Text, Int>, declarations: [Declaration]) -> Bool {
+  (every at, declaration in declarations { positions.get(declaration.name) == at })
+    and every name, at in positions {
+      0 <= at < declarations.size and declarations[at].name == name
+    }
+}
+
+// The sequence has each position once, and each declaration's parents are different, earlier ones.
+spec fn is_parents_first(declarations: [Declaration], sequence: [Int]) -> Bool {
+  has_no_repeats(sequence)
+    and (every at in sequence { 0 <= at < declarations.size })
+    and (every at in 0..declarations.size { sequence.has(at) })
+    and every step, at in sequence {
+      has_no_repeats(declarations[at].parents) and every parent in declarations[at].parents {
+        any earlier in sequence[..step] { declarations[earlier].name == parent }
+      }
+    }
 }

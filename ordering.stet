@@ -18,3 +18,5 @@ pub spec fn has_no_repeats<T: Exact>(order: [T]) -> Bool {
     every i in 0..j { order[i] != order[j] }
   }
 }
+
+pub spec fn has_twice<T: Exact>(list: [T], item: T) -> Bool { comes_before(list, item, item) }
