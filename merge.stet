@@ -2,7 +2,7 @@
 
 part proofs/merge
 
-import ./ordering { has_no_repeats, keeps }
+import ./ordering { all_renamed, are_below, has_no_repeats, keeps, renamed }
 
 // Merges the lists by repeatedly taking the first head that appears in no list's tail. Returns none
 // if items remain and every head is in some tail.
@@ -92,18 +92,18 @@ fn remove_head(edit rest: List<[Int]>, edit in_tails: TailCounts, head: Int) {
   }
 }
 
-pub spec fn keeps_all(order: [Int], lists: [[Int]]) -> Bool {
+pub spec fn keeps_all<T: Exact>(order: [T], lists: [[T]]) -> Bool {
   has_no_repeats(order) and every list in lists { keeps(order, list) }
 }
 
-pub spec fn adds_nothing(order: [Int], lists: [[Int]]) -> Bool {
+pub spec fn adds_nothing<T: Exact>(order: [T], lists: [[T]]) -> Bool {
   every item in order {
     any list in lists { list.has(item) }
   }
 }
 
 // The merge as the spec words it.
-pub spec fn c3(lists: [[Int]]) -> [Int]? {
+pub spec fn c3<T: Exact>(lists: [[T]]) -> [T]? {
   decreases lists.sum(list => list.size)
 
   head = first_free_head(lists)
@@ -112,17 +112,24 @@ pub spec fn c3(lists: [[Int]]) -> [Int]? {
   [head] + try c3(without_head(lists, head))
 }
 
-spec fn first_free_head(lists: [[Int]]) -> Int? {
+spec fn first_free_head<T: Exact>(lists: [[T]]) -> T? {
   at = try lists.find_where(list => list.size > 0 and is_in_no_tail(lists, list[0]))
   lists[at][0]
 }
 
-spec fn is_in_no_tail(lists: [[Int]], item: Int) -> Bool {
+spec fn is_in_no_tail<T: Exact>(lists: [[T]], item: T) -> Bool {
   every list in lists {
     every at in 1..list.size { list[at] != item }
   }
 }
 
-spec fn without_head(lists: [[Int]], head: Int) -> [[Int]] {
+spec fn without_head<T: Exact>(lists: [[T]], head: T) -> [[T]] {
   lists.map(list => if list.size > 0 and list[0] == head { list[1..] } else { list })
+}
+
+// A node's order, given those of its parents. An empty one stands for none.
+pub spec fn merged_order<T: Exact>(node: T, parents: [T], parent_orders: [[T]]) -> [T] {
+  if parent_orders.any(order => order.size == 0) { return [] }
+  ancestors = c3(parent_orders + [parents]) else return []
+  [node] + ancestors
 }

@@ -2,7 +2,8 @@
 
 part proofs/node
 
-import ./merge { adds_nothing, c3, keeps_all, merge }
+import ./merge { adds_nothing, c3, c3_adds_nothing, keeps_all, merge, merged_order }
+import ./ordering { are_below }
 
 // A node's position in the list of nodes. A parent is added before its children, so its id is
 // lower.
@@ -76,4 +77,29 @@ pub spec fn is_sound(nodes: [Node], id: Id) -> Bool {
   (every parent in node.parents { 0 <= parent < id })
     and is_linearization(node.order, id, lists_to_merge(nodes, node.parents))
     and every at in 1..node.order.size { 0 <= node.order[at] < id }
+}
+
+pub spec fn names_of(nodes: [Node]) -> [Text] { nodes.map(node => node.name) }
+
+pub spec fn parent_lists(nodes: [Node]) -> [[Id]] { nodes.map(node => node.parents[..]) }
+
+pub spec fn has_parents_first(parents: [[Id]]) -> Bool {
+  every id, list in parents { are_below(list, id) }
+}
+
+// A node's order, worked out from nothing but each node's parents. It's empty if the node or one of
+// its ancestors has a conflict.
+pub spec fn order_from(parents: [[Id]], id: Id) -> [Id] {
+  opaque
+
+  first_orders(parents, id + 1).get(id) else []
+}
+
+spec fn first_orders(parents: [[Id]], count: Int) -> [[Id]] {
+  claim result.size == max(count, 0)
+
+  if count <= 0 { return [] }
+  earlier = first_orders(parents, count - 1)
+  list = parents.get(count - 1) else []
+  earlier + [merged_order(count - 1, list, list.map(parent => earlier.get(parent) else []))]
 }

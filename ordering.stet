@@ -20,3 +20,22 @@ pub spec fn has_no_repeats<T: Exact>(order: [T]) -> Bool {
 }
 
 pub spec fn has_twice<T: Exact>(list: [T], item: T) -> Bool { comes_before(list, item, item) }
+
+// Each number is from 0 up to the limit.
+pub spec fn are_below(numbers: [Int], limit: Int) -> Bool {
+  every number in numbers { 0 <= number < limit }
+}
+
+// Replaces each number with the name at that position. It means nothing for one that has no name.
+pub spec fn renamed<T: Exact>(names: [T], numbers: [Int]) -> [T] {
+  claim if are_below(numbers, names.size) {
+    result.size == numbers.size and every at, number in numbers { result[at] == names[number] }
+  }
+
+  if names.size == 0 { return [] }
+  numbers.map(number => names.get(number) else names[0])
+}
+
+pub spec fn all_renamed<T: Exact>(names: [T], lists: [[Int]]) -> [[T]] {
+  lists.map(list => renamed(names, list))
+}

@@ -11,12 +11,12 @@ spec fn counts_tails(in_tails: TailCounts, lists: [[Int]]) -> Bool {
   }
 }
 
-proof fn removing_a_head_shrinks(lists: [[Int]], head: Int) {
+proof fn removing_a_head_shrinks<T: Exact>(lists: [[T]], head: T) {
   require any list in lists { list.size > 0 and list[0] == head }
   claim without_head(lists, head).sum(list => list.size) < lists.sum(list => list.size)
 }
 
-proof fn c3_adds_nothing(lists: [[Int]]) {
+pub proof fn c3_adds_nothing<T: Exact>(lists: [[T]]) {
   decreases lists.sum(list => list.size)
   claim if c3(lists) is some(order) { adds_nothing(order, lists) }
 
@@ -25,7 +25,7 @@ proof fn c3_adds_nothing(lists: [[Int]]) {
   c3_adds_nothing(rest)
 }
 
-proof fn c3_keeps_all(lists: [[Int]]) {
+pub proof fn c3_keeps_all<T: Exact>(lists: [[T]]) {
   decreases lists.sum(list => list.size)
   claim if c3(lists) is some(order) { keeps_all(order, lists) }
 
@@ -39,13 +39,13 @@ proof fn c3_keeps_all(lists: [[Int]]) {
   }
 }
 
-proof fn keeps_with_head(order: [Int], list: [Int], head: Int) {
+proof fn keeps_with_head<T: Exact>(order: [T], list: [T], head: T) {
   require keeps(order, list)
   claim keeps([head] + order, list) and keeps([head] + order, [head] + list)
 }
 
 // If any order keeps the lists, the item that's earliest in it is in no tail, so C3 isn't stuck.
-proof fn c3_finds_an_order(lists: [[Int]], order: [Int]) {
+proof fn c3_finds_an_order<T: Exact>(lists: [[T]], order: [T]) {
   require keeps_all(order, lists)
   decreases lists.sum(list => list.size)
   claim c3(lists) is not none
@@ -57,5 +57,35 @@ proof fn c3_finds_an_order(lists: [[Int]], order: [Int]) {
     prove every list in lists {
       every j in 1..list.size { list[j] != order[at] }
     }
+  }
+}
+
+// C3 only asks whether two items are the same, so it doesn't matter what they're called.
+pub proof fn c3_ignores_names<T: Exact>(names: [T], lists: [[Int]]) {
+  require has_no_repeats(names), every list in lists { are_below(list, names.size) }
+  decreases lists.sum(list => list.size)
+  claim match c3(lists) {
+    some(order) => c3(all_renamed(names, lists)) == renamed(names, order)
+    none => c3(all_renamed(names, lists)) is none
+  }
+
+  named = all_renamed(names, lists)
+  prove every item in 0..names.size {
+    is_in_no_tail(named, names[item]) == is_in_no_tail(lists, item)
+  }
+
+  prove every at in 0..lists.size {
+    (named[at].size > 0 and is_in_no_tail(named, named[at][0]))
+      == (lists[at].size > 0 and is_in_no_tail(lists, lists[at][0]))
+  }
+
+  if first_free_head(lists) is some(head) {
+    prove first_free_head(named) == names[head]
+    rest = without_head(lists, head)
+    removing_a_head_shrinks(lists, head)
+    prove without_head(named, names[head]) == all_renamed(names, rest)
+    c3_ignores_names(names, rest)
+  } else {
+    prove first_free_head(named) is none
   }
 }

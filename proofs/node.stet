@@ -13,3 +13,55 @@ pub proof fn stays_sound(nodes: [Node], node: Node) {
     every item in lists[at] { 0 <= item < nodes.size }
   }
 }
+
+pub proof fn order_is_merged(parents: [[Id]], id: Id) {
+  require has_parents_first(parents), 0 <= id < parents.size
+  claim order_from(parents, id)
+    == merged_order(id, parents[id], parents[id].map(parent => order_from(parents, parent)))
+
+  first_orders_stay(parents, id)
+  earlier = first_orders(parents, id)
+  prove parents[id].map(parent => earlier.get(parent) else [])
+    == parents[id].map(parent => order_from(parents, parent))
+}
+
+proof fn first_orders_stay(parents: [[Id]], count: Int) {
+  require count >= 0
+  claim every id in 0..count { first_orders(parents, count)[id] == order_from(parents, id) }
+
+  if count > 0 { first_orders_stay(parents, count - 1) }
+}
+
+pub proof fn order_is_below(parents: [[Id]], id: Id) {
+  require has_parents_first(parents), 0 <= id < parents.size
+  decreases id
+  claim are_below(order_from(parents, id), id + 1)
+
+  orders = parents[id].map(parent => order_from(parents, parent))
+  prove every parent in parents[id] { are_below(order_from(parents, parent), id) } by {
+    order_is_below(parents, parent)
+  }
+
+  order_is_merged(parents, id)
+  c3_adds_nothing(orders + [parents[id]])
+}
+
+// The stored order is the one that the parents give.
+pub proof fn order_is_stored(nodes: [Node], id: Id) {
+  require 0 <= id < nodes.size, every earlier in 0..=id { is_sound(nodes, earlier) }
+  require has_parents_first(parent_lists(nodes))
+  decreases id
+  claim order_from(parent_lists(nodes), id) == nodes[id].order
+
+  parents = nodes[id].parents
+  prove is_sound(nodes, id)
+  order_is_merged(parent_lists(nodes), id)
+  prove every parent in parents {
+    order_from(parent_lists(nodes), parent) == nodes[parent].order
+  } by {
+    order_is_stored(nodes, parent)
+  }
+
+  orders = parents.map(parent => order_from(parent_lists(nodes), parent))
+  prove orders + [parents] == lists_to_merge(nodes, parents)
+}
