@@ -1,6 +1,15 @@
 // The report on a node that has no lookup order.
+
+part proofs/conflict
+
 import ./chain { Fact, find_chain }
-import ./node { Id, Node }
+import ./declared { declares, has_order, is_declared, order_is_as_declared, order_of, parents_of }
+import ./lineage { Declaration }
+import ./node {
+  Id, Node, is_family, lists_to_merge, names_of, order_from, order_is_merged, order_is_stored,
+  parent_lists,
+}
+import ./ordering { are_below, renamed }
 import ./swaps { Exchange, exchanged, find_fixes }
 
 pub data Conflict {
@@ -31,6 +40,14 @@ pub data Swap { node: Text, first: Text, second: Text, parents: List<Text> }
 
 // The family is the `ancestry` of a refused node.
 pub fn explain(family: [Node]) -> Conflict {
+  proved require is_family(family)
+  claim result.node == family[family.size - 1].name
+  claim every declarations: List<Declaration> {
+    if is_declared_in(declarations, family) { is_explained(declarations, result) }
+  } by {
+    family_is_as_declared(declarations, family)
+  }
+
   facts = find_chain(family)
   Conflict {
     node: family[family.size - 1].name,
@@ -105,4 +122,21 @@ Conflict is Shown {
     for swap in @swaps { text.add("\n  {swap}") }
     text
   }
+}
+
+// The claims about conflicts are written in these terms.
+
+pub spec fn is_explained(declarations: [Declaration], conflict: Conflict) -> Bool {
+  is_at_fault(declarations, conflict.node)
+}
+
+// The node has no order, though each of its parents has one.
+pub spec fn is_at_fault(declarations: [Declaration], name: Str) -> Bool {
+  is_declared(declarations, name)
+    and not has_order(declarations, name)
+    and every parent in parents_of(declarations, name) { has_order(declarations, parent) }
+}
+
+pub spec fn is_declared_in(declarations: [Declaration], nodes: [Node]) -> Bool {
+  declares(declarations, names_of(nodes), parent_lists(nodes))
 }

@@ -4,12 +4,18 @@ pub module
 
 part proofs/lineage
 
-import ./conflict
+import ./conflict { is_declared_in, is_explained }
 import ./cycles { targets_first }
-import ./declared { extend_in_a_cycle, have_different_names, is_declared, parents_of }
+import ./declared {
+  a_bad_parent_leaves_no_order, a_cycle_has_no_order, extend_in_a_cycle, has_order,
+  have_different_names, is_declared, order_is_as_declared, order_of, parents_of,
+}
 import ./merge { keeps_all }
-import ./node { Id, Node, ancestry, is_sound, linearize, lists_to_merge, stays_sound }
-import ./ordering { has_no_repeats, has_twice, keeps }
+import ./node {
+  Id, Node, ancestry, has_parents_first, is_ancestry, is_sound, linearize, lists_to_merge, names_of,
+  order_is_stored, parent_lists, stays_sound,
+}
+import ./ordering { has_no_repeats, has_twice, keeps, renamed }
 
 pub type Conflict = conflict.Conflict
 pub type Link = conflict.Link
@@ -63,16 +69,41 @@ pub fn Hierarchy.new() -> Hierarchy { Hierarchy { nodes: [], ids: Map() } }
 
 // Builds a hierarchy from declarations in any order, and stops at the first problem.
 pub fn Hierarchy.of(declarations: [Declaration]) -> Hierarchy fails Problem {
+  claim succeeds == all_have_orders(declarations)
+  claim if fails problem { is_real(declarations, problem) }
   claim if succeeds {
-    every declaration in declarations { result.follows(declaration) }
+    every declaration in declarations {
+      result.follows(declaration)
+        and result.order(declaration.name) == order_of(declarations, declaration.name)
+    }
   }
 
+  claim if succeeds {
+    every name: Text { result.has(name) == is_declared(declarations, name) }
+  }
+
+  proof real_problems_leave_no_order(declarations)
   var hierarchy = Hierarchy.new()
   sequence = parents_first(declarations)
   for done, at in sequence {
     invariant every earlier in sequence[..done] { hierarchy.follows(declarations[earlier]) }
+    invariant hierarchy.nodes.size == done
+      and every id in 0..done { hierarchy.nodes[id].name == declarations[sequence[id]].name }
 
+    proof nodes_are_declared(hierarchy, declarations, sequence[..done])
+    prove not hierarchy.has(declarations[at].name)
+    prove every parent in declarations[at].parents { hierarchy.has(parent) }
+    prove parents_of(declarations, declarations[at].name) == declarations[at].parents
     hierarchy.add(declarations[at])
+  }
+
+  proof nodes_are_declared(hierarchy, declarations, sequence)
+  prove every declaration in declarations { hierarchy.follows(declaration) }
+  prove every declaration in declarations {
+    has_order(declarations, declaration.name)
+      and hierarchy.order(declaration.name) == order_of(declarations, declaration.name)
+  } by {
+    orders_are_as_declared(hierarchy, declarations, declaration.name)
   }
 
   hierarchy
@@ -129,6 +160,12 @@ pub fn Hierarchy.add(edit self, declaration: Declaration) fails Problem {
     if (old self).follows(earlier) { @follows(earlier) }
   }
 
+  claim if succeeds {
+    @nodes.size == (old @nodes).size + 1 and @nodes[@nodes.size - 1].name == declaration.name
+  }
+
+  claim if fails problem { @is_reason_to_refuse(declaration, problem) }
+
   name = declaration.name
   if @has(name) { fail :duplicate_node(name) }
   if declaration.parents.has(name) { fail :cycle([name]) }
@@ -136,8 +173,16 @@ pub fn Hierarchy.add(edit self, declaration: Declaration) fails Problem {
   parents = find_parents(@ids, declaration)
   parent_orders = parents.map(parent => @nodes[parent].order[..])
   prove parents == @ids_of(declaration.parents)
-  order = linearize(id, parents, parent_orders)
-    else fail :conflict(conflict.explain(ancestry(@nodes, name, parents)))
+  order = linearize(id, parents, parent_orders) else {
+    family = ancestry(@nodes, name, parents)
+    prove renamed(names_of(@nodes), parents) == declaration.parents
+    prove every declarations: List<Declaration> {
+      if @are_among(declarations, declaration) { is_declared_in(declarations, family) }
+    }
+
+    fail :conflict(conflict.explain(family))
+  }
+
   node = Node { name, parents, keys: Set.of(declaration.keys), order }
   proof stays_sound(@nodes, node)
   @nodes.push(node)
@@ -242,6 +287,11 @@ fn Hierarchy.names(self, ids: [Id]) -> List<Text> { ids.map(id => @nodes[id].nam
 
 // The claims above are written in these terms.
 
+pub spec fn all_have_orders(declarations: [Declaration]) -> Bool {
+  have_different_names(declarations)
+    and every declaration in declarations { has_order(declarations, declaration.name) }
+}
+
 // The nodes that the problem names really have it.
 pub spec fn is_real(declarations: [Declaration], problem: Problem) -> Bool {
   match problem {
@@ -250,8 +300,33 @@ pub spec fn is_real(declarations: [Declaration], problem: Problem) -> Bool {
       parents_of(declarations, node).has(parent) and not is_declared(declarations, parent)
     :duplicate_parent(node, parent) => has_twice(parents_of(declarations, node), parent)
     :cycle(names) => has_no_repeats(names) and extend_in_a_cycle(declarations, names)
-    :conflict(_) => true
+    :conflict(report) => is_explained(declarations, report)
   }
+}
+
+// The same, for one declaration that's added to a hierarchy.
+pub spec fn Hierarchy.is_reason_to_refuse(
+  self,
+  declaration: Declaration,
+  problem: Problem,
+) -> Bool {
+  Declaration { name, parents, .. } = declaration
+  match problem {
+    :duplicate_node(node) => node == name and @ids.has(name)
+    :unknown_parent(node, parent) => node == name and parents.has(parent) and not @ids.has(parent)
+    :duplicate_parent(node, parent) => node == name and has_twice(parents, parent)
+    :cycle(names) => names == [name] and parents.has(name)
+    :conflict(report) => report.node == name and every declarations: List<Declaration> {
+      if @are_among(declarations, declaration) { is_explained(declarations, report) }
+    }
+  }
+}
+
+// The declarations give these parents to each of the hierarchy's nodes, and to the new one.
+spec fn Hierarchy.are_among(self, declarations: [Declaration], new: Declaration) -> Bool {
+  is_declared_in(declarations, @nodes)
+    and is_declared(declarations, new.name)
+    and parents_of(declarations, new.name) == new.parents
 }
 
 // The hierarchy has this node, with just these parents and keys.

@@ -70,3 +70,50 @@ proof fn names_keep(
     are_names_of(hierarchy.nodes, list_names, list)
   claim keeps(order_names, list_names)
 }
+
+// However it was built, a hierarchy has the orders that its declarations give.
+pub proof fn orders_are_as_declared(hierarchy: Hierarchy, declarations: [Declaration], name: Str) {
+  require is_declared_in(declarations, hierarchy.nodes), hierarchy.has(name)
+  claim has_order(declarations, name) and hierarchy.order(name) == order_of(declarations, name)
+
+  nodes = hierarchy.nodes
+  prove every id in 0..nodes.size { is_sound(nodes, id) }
+  prove has_parents_first(parent_lists(nodes))
+  order_is_stored(nodes, hierarchy.ids[name])
+  order_is_as_declared(declarations, names_of(nodes), parent_lists(nodes), hierarchy.ids[name])
+}
+
+proof fn nodes_are_declared(hierarchy: Hierarchy, declarations: [Declaration], added: [Int]) {
+  require have_different_names(declarations), hierarchy.nodes.size == added.size
+  require every id, at in added {
+    0 <= at < declarations.size
+      and hierarchy.follows(declarations[at])
+      and hierarchy.nodes[id].name == declarations[at].name
+  }
+
+  claim is_declared_in(declarations, hierarchy.nodes)
+
+  prove every id, at in added {
+    parents_of(declarations, hierarchy.nodes[id].name) == declarations[at].parents
+  }
+
+  prove every id, at in added {
+    renamed(names_of(hierarchy.nodes), hierarchy.nodes[id].parents) == declarations[at].parents
+  }
+}
+
+proof fn real_problems_leave_no_order(declarations: [Declaration]) {
+  claim every problem: Problem {
+    if is_real(declarations, problem) { not all_have_orders(declarations) }
+  } by {
+    if problem is :unknown_parent(node, parent) {
+      a_bad_parent_leaves_no_order(declarations, node, parent)
+    }
+
+    if problem is :duplicate_parent(node, parent) {
+      a_bad_parent_leaves_no_order(declarations, node, parent)
+    }
+
+    if problem is :cycle(names) { a_cycle_has_no_order(declarations, names) }
+  }
+}
