@@ -9,8 +9,10 @@ import ./node {
   Id, Node, is_family, lists_to_merge, names_of, order_from, order_is_merged, order_is_stored,
   parent_lists,
 }
-import ./ordering { are_below, renamed }
-import ./swaps { Exchange, exchanged, find_fixes }
+import ./ordering { are_below, renamed, swapped }
+import ./swaps {
+  Exchange, exchange_keeps_parents, exchanged, find_fixes, is_exchange, is_fix, parents_after,
+}
 
 pub data Conflict {
   node: Text,
@@ -44,16 +46,28 @@ pub fn explain(family: [Node]) -> Conflict {
   claim result.node == family[family.size - 1].name
   claim every declarations: List<Declaration> {
     if is_declared_in(declarations, family) { is_explained(declarations, result) }
-  } by {
-    family_is_as_declared(declarations, family)
   }
 
   facts = find_chain(family)
-  Conflict {
+  fixes = find_fixes(family, facts)
+  conflict = Conflict {
     node: family[family.size - 1].name,
     chain: facts.map(fact => link_for(family, fact)),
-    swaps: find_fixes(family, facts).map(exchange => swap_for(family, exchange)),
+    swaps: fixes.map(exchange => swap_for(family, exchange)),
   }
+
+  prove every at, exchange in fixes {
+    is_fix(family, exchange) and is_swap_for(family, exchange, conflict.swaps[at])
+  }
+
+  prove every declarations: List<Declaration> {
+    if is_declared_in(declarations, family) { is_explained(declarations, conflict) }
+  } by {
+    family_is_as_declared(declarations, family)
+    fixes_resolve(declarations, family, fixes, conflict.swaps)
+  }
+
+  conflict
 }
 
 fn link_for(family: [Node], fact: Fact) -> Link {
@@ -80,6 +94,9 @@ fn parent_with(family: [Node], node: Node, ancestor: Id) -> Text {
 }
 
 fn swap_for(family: [Node], exchange: Exchange) -> Swap {
+  proved require is_family(family), is_exchange(family, exchange)
+  claim is_swap_for(family, exchange, result)
+
   parents = exchanged(family, exchange).map(parent => family[parent].name)
   Swap {
     node: family[exchange.node].name,
@@ -128,6 +145,25 @@ Conflict is Shown {
 
 pub spec fn is_explained(declarations: [Declaration], conflict: Conflict) -> Bool {
   is_at_fault(declarations, conflict.node)
+    and every swap in conflict.swaps { resolves(declarations, conflict.node, swap) }
+}
+
+// The swap is of two neighbors, and once it's made, the node has an order.
+pub spec fn resolves(declarations: [Declaration], name: Str, swap: Swap) -> Bool {
+  parents = parents_of(declarations, swap.node)
+  has_order(with_swap(declarations, swap), name) and any at in 0..parents.size - 1 {
+    parents[at] == swap.first
+      and parents[at + 1] == swap.second
+      and swap.parents == swapped(parents, at)
+  }
+}
+
+pub spec fn with_swap(declarations: [Declaration], swap: Swap) -> [Declaration] {
+  declarations.map(each => if each.name == swap.node {
+    Declaration { ..each, parents: swap.parents }
+  } else {
+    each
+  })
 }
 
 // The node has no order, though each of its parents has one.

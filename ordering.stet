@@ -39,3 +39,10 @@ pub spec fn renamed<T: Exact>(names: [T], numbers: [Int]) -> [T] {
 pub spec fn all_renamed<T: Exact>(names: [T], lists: [[Int]]) -> [[T]] {
   lists.map(list => renamed(names, list))
 }
+
+// The list with its items at `at` and `at + 1` in each other's places.
+pub spec fn swapped<T: Exact>(list: [T], at: Int) -> [T] {
+  require 0 <= at < list.size - 1
+
+  list.with_item_at(at, list[at + 1]).with_item_at(at + 1, list[at])
+}

@@ -1,6 +1,13 @@
 // Finds the swaps of two neighboring parents that resolve a conflict.
+
+part proofs/swaps
+
 import ./chain { Fact }
-import ./node { Id, Node, linearize }
+import ./node {
+  Id, Node, has_parents_first, is_family, is_sound, linearize, lists_to_merge, order_from,
+  order_is_inherited, order_is_merged, parent_lists,
+}
+import ./ordering { swapped }
 
 // Exchanges a node's parents at `at` and `at + 1`.
 pub data Exchange { node: Id, at: Size }
@@ -8,6 +15,9 @@ pub data Exchange { node: Id, at: Size }
 // Returns each exchange that would by itself give the whole family orders, with descendants before
 // their ancestors. The family is the `ancestry` of a refused node.
 pub fn find_fixes(family: [Node], chain: [Fact]) -> List<Exchange> {
+  proved require is_family(family)
+  claim every exchange in result { is_fix(family, exchange) }
+
   var fixes = candidates(family, chain).filter(exchange => resolves(family, exchange))
   fixes.sort_by(exchange => (-exchange.node, exchange.at))
   fixes
@@ -15,8 +25,12 @@ pub fn find_fixes(family: [Node], chain: [Fact]) -> List<Exchange> {
 
 // An exchange that leaves each fact of the chain true can't help, so it isn't worth a trial.
 fn candidates(family: [Node], chain: [Fact]) -> List<Exchange> {
+  claim every exchange in result { is_exchange(family, exchange) }
+
   var found = Set<Exchange>(), behind_ties = Set<Id>()
   for fact in chain {
+    invariant every exchange in found { is_exchange(family, exchange) }
+
     node = family[fact.by]
     match fact.cause {
       :extends => {}
@@ -39,11 +53,34 @@ fn candidates(family: [Node], chain: [Fact]) -> List<Exchange> {
 // Makes the exchange, and merges again for that node and each of its descendants, of which the
 // refused node is the last.
 fn resolves(family: [Node], exchange: Exchange) -> Bool {
+  proved require is_family(family), is_exchange(family, exchange)
+  claim result == is_fix(family, exchange)
+
+  spec lists = parents_after(family, exchange)
+  proof exchange_keeps_parents(family, exchange)
+  proof others_keep_their_orders(family, exchange)
   var new_orders = Map<Id, List<Id>>()
   for id in exchange.node..family.size {
+    invariant every each in 0..family.size {
+      new_orders.has(each) == (each < id and descends(family, each, exchange.node))
+    }
+
+    invariant every each, order in new_orders {
+      order.size > 0 and order == order_from(lists, each)
+    }
+
+    proof descends_by_a_parent(family, id, exchange.node)
     parents = if id == exchange.node { exchanged(family, exchange) } else { family[id].parents }
     if id != exchange.node and not parents.any(parent => new_orders.has(parent)) { continue }
     parent_orders = parents.map(parent => (new_orders.get(parent) else family[parent].order)[..])
+    prove parents == lists[id] and descends(family, id, exchange.node)
+    prove every at, parent in parents {
+      parent_orders[at] == order_from(lists, parent) and parent_orders[at].size > 0
+    }
+
+    prove parent_orders == lists[id].map(parent => order_from(lists, parent))
+    proof order_is_merged(lists, id)
+    proof conflict_spreads(family, exchange, id, family.size - 1)
     order = linearize(id, parents, parent_orders) else return false
     new_orders[id] = order
   }
@@ -53,7 +90,29 @@ fn resolves(family: [Node], exchange: Exchange) -> Bool {
 
 // The parents that the node would have.
 pub fn exchanged(family: [Node], exchange: Exchange) -> List<Id> {
+  proved require is_exchange(family, exchange)
+  claim result == swapped(family[exchange.node].parents, exchange.at)
+
   var parents = family[exchange.node].parents
   parents.swap(exchange.at, exchange.at + 1)
   parents
+}
+
+// The claims above are written in these terms.
+
+pub spec fn is_exchange(family: [Node], exchange: Exchange) -> Bool {
+  0 <= exchange.node < family.size and exchange.at + 1 < family[exchange.node].parents.size
+}
+
+// With every order worked out afresh, the refused node has one.
+pub spec fn is_fix(family: [Node], exchange: Exchange) -> Bool {
+  is_exchange(family, exchange)
+    and order_from(parents_after(family, exchange), family.size - 1).size > 0
+}
+
+pub spec fn parents_after(family: [Node], exchange: Exchange) -> [[Id]] {
+  require is_exchange(family, exchange)
+
+  parent_lists(family)
+    .with_item_at(exchange.node, swapped(family[exchange.node].parents, exchange.at))
 }
