@@ -2,7 +2,7 @@
 //
 // Each pair of neighbors in a lookup order is there because some node extends a parent, lists two
 // parents, or broke a tie as it merged. A merge gets stuck only if such facts form a cycle.
-import graph { Graph }
+import ./cycles { is_graph, short_cycle }
 import ./node { Id, Node }
 
 // Why one node has to come before another.
@@ -45,12 +45,17 @@ fn add_neighbors(edit facts: Facts, list: [Id], by: Id, cause: Cause) {
 }
 
 fn find_cycle(facts: Facts, node_count: Size) -> List<Fact>? {
-  edges = Graph.from_edges(node_count, facts.keys()) else panic("the facts fit in a Graph")
-  start = try edges.cycles().find_where(cycle => cycle is not none)
-  path = edges.shortest_path(start, id => id == start) else panic("the start is on a cycle")
-  var cycle = List<Fact>()
-  for at in 1..path.size { cycle.push(facts[(path[at - 1], path[at])]) }
-  cycle
+  require facts.all(((_, after), _) => 0 <= after < node_count)
+
+  var graph = List.filled(node_count, List<Id>())
+  for (before, after), _ in facts {
+    invariant graph.size == node_count and is_graph(graph)
+
+    graph[before].push(after)
+  }
+
+  cycle = try short_cycle(graph)
+  List.filled_by(cycle.size, at => facts[(cycle[at], cycle.get(at + 1) else cycle[0])])
 }
 
 // Turns "N lists A before B" and "N lists B before C" into "N lists A before C".

@@ -1,22 +1,24 @@
 // Sorts a graph, or finds a cycle in it. A graph lists the targets of each node's edges.
 //
-// The package `graph` has such searches, but claims nothing about the cycles that they return, so a
-// refusal that came from one couldn't be proved right.
-import ./ordering { has_no_repeats }
+// The package `graph` has such searches, but claims nothing about the cycles that they return, and
+// isn't proved not to panic. A refusal that came from one couldn't be proved right.
 
-pub type Sorting = sorted(List<Int>) | cycle(List<Int>)
+part proofs/cycles
+
+import ./ordering { are_below, has_no_repeats, keeps }
+
+// The nodes as a depth-first search finished them, and the first cycle that it met. If there's no
+// cycle, each node comes after its targets.
+pub data Search { order: List<Int>, cycle: List<Int>? }
 
 type Mark = unseen | on_path | finished
 
-// Lists every node after its targets, or else returns a cycle. It searches depth first.
-pub fn targets_first(graph: [List<Int>]) -> Sorting {
+pub fn depth_first(graph: [List<Int>]) -> Search {
   proved require is_graph(graph)
-  claim if result is :sorted(order) {
-    is_targets_first(graph, order) and has_every_node(graph, order)
-  }
+  claim has_each_node_once(graph, result.order)
+  claim is_outcome(graph, result.order, result.cycle)
 
-  claim if result is :cycle(nodes) { is_cycle(graph, nodes) }
-
+  var cycle: List<Int>? = none
   var marks = List.filled(graph.size, Mark.unseen), order = List<Int>(), path = List<Int>()
 
   // How many of each node's targets have been seen.
@@ -24,7 +26,9 @@ pub fn targets_first(graph: [List<Int>]) -> Sorting {
   for root in 0..graph.size {
     invariant marks.size == graph.size and passed.size == graph.size and path.is_empty()
     invariant is_marked(marks, path, :on_path) and is_marked(marks, order, :finished)
-    invariant is_targets_first(graph, order) and are_seen(graph, passed, marks)
+    invariant has_no_repeats(order)
+      and is_outcome(graph, order, cycle)
+      and are_seen(graph, passed, marks)
     invariant every node in 0..root { marks[node] == :finished }
 
     if marks[root] == :finished { continue }
@@ -33,7 +37,9 @@ pub fn targets_first(graph: [List<Int>]) -> Sorting {
     while path.last() is some(node) {
       invariant marks.size == graph.size and passed.size == graph.size
       invariant is_marked(marks, path, :on_path) and is_marked(marks, order, :finished)
-      invariant is_targets_first(graph, order) and are_seen(graph, passed, marks)
+      invariant has_no_repeats(order)
+        and is_outcome(graph, order, cycle)
+        and are_seen(graph, passed, marks)
       invariant every each in 0..root { marks[each] == :finished }
       invariant is_path(graph, path) and marks[root] != :unseen
 
@@ -43,9 +49,12 @@ pub fn targets_first(graph: [List<Int>]) -> Sorting {
           marks[target] = :on_path
           path.push(target)
         }
-      } else if graph[node].first_where(target => marks[target] == :on_path) is some(start) {
-        return :cycle(path[path.find(start) else never..])
       } else {
+        if cycle is none
+            and graph[node].first_where(target => marks[target] == :on_path) is some(start) {
+          cycle = path[path.find(start) else never..]
+        }
+
         marks[node] = :finished
         order.push(node)
         path.truncate(path.size - 1)
@@ -53,7 +62,129 @@ pub fn targets_first(graph: [List<Int>]) -> Sorting {
     }
   }
 
-  :sorted(order)
+  Search { order, cycle }
+}
+
+// A cycle that's easy to follow: the shortest through the lowest node that's on any.
+pub fn short_cycle(graph: [List<Int>]) -> List<Int>? {
+  proved require is_graph(graph)
+  claim match result {
+    some(cycle) => is_cycle(graph, cycle)
+    none => any order: List<Int> {
+      has_each_node_once(graph, order) and is_targets_first(graph, order)
+    }
+  }
+
+  search = depth_first(graph)
+  found = try search.cycle
+
+  // That cycle would do too, so no proof depends on whether a better one is found.
+  shortest_cycle(graph, lowest_on_cycle(graph, search.order, found[0])) else found
+}
+
+// Returns `known` if no lower node shares a cycle with another. Following the edges backward, from
+// the node that finished last, reaches one strongly connected component at a time (Kosaraju).
+fn lowest_on_cycle(graph: [List<Int>], finished: [Int], known: Int) -> Int {
+  proved require is_graph(graph), are_below(finished, graph.size), 0 <= known < graph.size
+  claim 0 <= result < graph.size
+
+  sources = reversed(graph)
+  var lowest = known, is_reached = List.filled(graph.size, false)
+  for root in finished.reversed() {
+    invariant 0 <= lowest < graph.size and is_reached.size == graph.size
+
+    var pending: List<Int> = if is_reached[root] { [] } else { [root] }
+    is_reached[root] = true
+    while pending.pop() is some(node) {
+      invariant 0 <= lowest < graph.size
+        and is_reached.size == graph.size
+        and are_below(pending, graph.size)
+
+      for source in sources[node] {
+        invariant 0 <= lowest < graph.size
+          and is_reached.size == graph.size
+          and are_below(pending, graph.size)
+
+        if is_reached[source] { continue }
+        is_reached[source] = true
+        pending.push(source)
+        lowest = min(lowest, min(root, source))
+      }
+    }
+  }
+
+  lowest
+}
+
+fn reversed(graph: [List<Int>]) -> List<List<Int>> {
+  proved require is_graph(graph)
+  claim is_graph(result) and result.size == graph.size
+
+  var sources = List.filled(graph.size, List<Int>())
+  for node, targets in graph {
+    invariant is_graph(sources) and sources.size == graph.size
+
+    for target in targets {
+      invariant is_graph(sources) and sources.size == graph.size
+
+      sources[target].push(node)
+    }
+  }
+
+  sources
+}
+
+// A cycle with the fewest edges from `start` back to it, if there's any.
+fn shortest_cycle(graph: [List<Int>], start: Int) -> List<Int>? {
+  proved require is_graph(graph), 0 <= start < graph.size
+  claim if result is some(cycle) { is_cycle(graph, cycle) }
+
+  var queue: List<Visit> = [Visit { node: start, from: -1 }], next = 0
+  var is_queued = List.filled(graph.size, false)
+  is_queued[start] = true
+  while next < queue.size {
+    invariant is_search(graph, queue, is_queued) and queue[0].node == start and 0 <= next
+
+    node = queue[next].node
+    if graph[node].has(start) { return path_to(graph, queue, next) }
+    for target in graph[node] {
+      invariant is_search(graph, queue, is_queued) and queue[0].node == start
+      invariant next < queue.size and queue[next].node == node
+
+      if is_queued[target] { continue }
+      is_queued[target] = true
+      queue.push(Visit { node: target, from: next })
+    }
+
+    next += 1
+  }
+
+  none
+}
+
+// A breadth-first search reached the node from the visit at this position in its queue.
+data Visit { node: Int, from: Int }
+
+fn path_to(graph: [List<Int>], queue: [Visit], end: Int) -> List<Int> {
+  proved require is_tree(graph, queue), 0 <= end < queue.size
+  claim is_path(graph, result) and result.size > 0
+  claim result[0] == queue[0].node and result[result.size - 1] == queue[end].node
+
+  var steps: List<Int> = [end], at = end
+  while at > 0 {
+    invariant steps.size > 0
+      and steps[0] == end
+      and steps[steps.size - 1] == at
+      and are_below(steps, queue.size)
+    invariant every j in 1..steps.size {
+      steps[j] == queue[steps[j - 1]].from and every i in 0..j { steps[j] < steps[i] }
+    }
+
+    at = queue[at].from
+    steps.push(at)
+  }
+
+  steps.reversed().map(step => queue[step].node)
 }
 
 // The claims above are written in these terms.
@@ -76,28 +207,17 @@ pub spec fn is_cycle(graph: [List<Int>], nodes: [Int]) -> Bool {
 }
 
 pub spec fn is_targets_first(graph: [List<Int>], order: [Int]) -> Bool {
-  has_no_repeats(order) and every at, node in order {
+  every at, node in order {
     0 <= node < graph.size and every target in graph[node] { order[..at].has(target) }
   }
 }
 
-pub spec fn has_every_node(graph: [List<Int>], order: [Int]) -> Bool {
-  every node in 0..graph.size { order.has(node) }
+pub spec fn has_each_node_once(graph: [List<Int>], order: [Int]) -> Bool {
+  has_no_repeats(order)
+    and are_below(order, graph.size)
+    and every node in 0..graph.size { order.has(node) }
 }
 
-// Just these nodes have the mark.
-spec fn is_marked(marks: [Mark], nodes: [Int], mark: Mark) -> Bool {
-  (every node in nodes { 0 <= node < marks.size and marks[node] == mark })
-    and every node in 0..marks.size {
-      if marks[node] == mark { nodes.has(node) }
-    }
-}
-
-spec fn are_seen(graph: [List<Int>], passed: [Int], marks: [Mark]) -> Bool {
-  require is_graph(graph), passed.size == graph.size, marks.size == graph.size
-
-  every node, targets in graph {
-    0 <= passed[node] <= targets.size
-      and every at in 0..passed[node] { marks[targets[at]] != :unseen }
-  }
+pub spec fn is_outcome(graph: [List<Int>], order: [Int], cycle: List<Int>?) -> Bool {
+  if cycle is some(nodes) { is_cycle(graph, nodes) } else { is_targets_first(graph, order) }
 }

@@ -5,7 +5,7 @@ pub module
 part proofs/lineage
 
 import ./conflict { is_declared_in, is_explained }
-import ./cycles { targets_first }
+import ./cycles { depth_first, is_cycle }
 import ./declared {
   a_bad_parent_leaves_no_order, a_cycle_has_no_order, extend_in_a_cycle, has_order,
   have_different_names, is_declared, order_is_as_declared, order_of, parents_of,
@@ -120,6 +120,10 @@ fn parents_first(declarations: [Declaration]) -> List<Int> fails Problem {
   }
 
   positions = positions_of(declarations)
+  prove every declaration in declarations {
+    parents_of(declarations, declaration.name) == declaration.parents
+  }
+
   var graph = List<List<Int>>()
   for done, declaration in declarations {
     invariant graph.size == done
@@ -128,10 +132,14 @@ fn parents_first(declarations: [Declaration]) -> List<Int> fails Problem {
     graph.push(find_parents(positions, declaration))
   }
 
-  match targets_first(graph) {
-    :sorted(sequence) => sequence
-    :cycle(nodes) => fail :cycle(nodes.map(at => declarations[at].name))
+  search = depth_first(graph)
+  if search.cycle is some(nodes) {
+    names = nodes.map(at => declarations[at].name)
+    proof names_are_a_cycle(declarations, positions, graph, nodes, names)
+    fail :cycle(names)
   }
+
+  search.order
 }
 
 fn positions_of(declarations: [Declaration]) -> Map<Text, Int> fails Problem {

@@ -117,3 +117,28 @@ proof fn real_problems_leave_no_order(declarations: [Declaration]) {
     if problem is :cycle(names) { a_cycle_has_no_order(declarations, names) }
   }
 }
+
+proof fn names_are_a_cycle(
+  declarations: [Declaration],
+  positions: Map<Text, Int>,
+  graph: [List<Int>],
+  nodes: [Int],
+  names: [Text],
+) {
+  require are_positions(positions, declarations), graph.size == declarations.size
+  require every at, declaration in declarations {
+    are_found(positions, declaration.parents, graph[at])
+  }
+
+  require is_cycle(graph, nodes), names == nodes.map(at => declarations[at].name)
+  claim has_no_repeats(names) and extend_in_a_cycle(declarations, names)
+
+  prove every at, targets in graph {
+    every target in targets {
+      0 <= target < graph.size
+        and parents_of(declarations, declarations[at].name).has(declarations[target].name)
+    }
+  }
+
+  prove every at, node in nodes { graph[node].has(nodes.get(at + 1) else nodes[0]) }
+}
