@@ -2,8 +2,13 @@
 //
 // Each pair of neighbors in a lookup order is there because some node extends a parent, lists two
 // parents, or broke a tie as it merged. A merge gets stuck only if such facts form a cycle.
-import ./cycles { is_graph, short_cycle }
-import ./node { Id, Node }
+
+part proofs/chain
+
+import ./cycles { has_each_node_once, is_graph, is_targets_first, short_cycle }
+import ./merge { c3_breaks_ties, c3_finds_an_order, c3_starts_with_a_head, keeps_all }
+import ./node { Id, Node, is_family, is_sound, lists_to_merge, order_is_inherited, parent_lists }
+import ./ordering { are_below, are_neighbors, comes_before, has_no_repeats, keeps }
 
 // Why one node has to come before another.
 pub type Cause =
@@ -22,46 +27,119 @@ type Facts = Map<(Id, Id), Fact>
 // Returns facts that lead from a node back to itself, and pass no node twice. The family is the
 // `ancestry` of a refused node.
 pub fn find_chain(family: [Node]) -> List<Fact> {
-  var facts = Facts()
-  for id, node in family {
-    for parent in node.parents { add_neighbors(edit facts, [id, parent], id, :extends) }
-  }
+  proved require is_family(family)
+  claim is_chain(family, result)
 
-  for id, node in family { add_neighbors(edit facts, node.parents, id, :listed) }
+  var facts = written_facts(family)
 
   // What was written down is easier to follow than a tie, so ties are a last resort.
-  if find_cycle(facts, family.size) is some(cycle) { return join_runs(cycle) }
+  if find_cycle(facts, family.size) is some(cycle) { return join_runs(family, cycle) }
 
   // Parents go first, so a pair that's still new wasn't in any list that its node merged.
-  for id, node in family { add_neighbors(edit facts, node.order, id, :tie) }
-  join_runs(find_cycle(facts, family.size) else panic("a stuck merge has a cycle"))
+  for id, node in family {
+    invariant are_true(family, facts) and has_written(family, facts)
+    invariant every earlier in 0..id { has_neighbors(facts, family[earlier].order) }
+
+    proof new_pairs_are_ties(family, facts, id)
+    add_neighbors(edit facts, node.order, id, :tie)
+  }
+
+  proof no_order_keeps_the_facts(family, facts)
+  join_runs(family, find_cycle(facts, family.size) else never)
+}
+
+fn written_facts(family: [Node]) -> Facts {
+  proved require is_family(family)
+  claim are_true(family, result) and has_written(family, result)
+
+  proof parents_are_members(family)
+  var facts = Facts()
+  for id, node in family {
+    invariant are_true(family, facts)
+      and every earlier in 0..id { has_parents(facts, earlier, family[earlier].parents) }
+
+    for done, parent in node.parents {
+      invariant are_true(family, facts)
+        and every earlier in 0..id { has_parents(facts, earlier, family[earlier].parents) }
+      invariant has_parents(facts, id, node.parents[..done])
+
+      add_neighbors(edit facts, [id, parent], id, :extends)
+    }
+  }
+
+  for id, node in family {
+    invariant are_true(family, facts)
+      and every each, member in family { has_parents(facts, each, member.parents) }
+    invariant every earlier in 0..id { has_neighbors(facts, family[earlier].parents) }
+
+    add_neighbors(edit facts, node.parents, id, :listed)
+  }
+
+  facts
 }
 
 fn add_neighbors(edit facts: Facts, list: [Id], by: Id, cause: Cause) {
+  claim has_neighbors(facts, list) and adds_only(old facts, facts, list, by, cause)
+
   for at in 1..list.size {
+    invariant every earlier in 1..at { facts.has((list[earlier - 1], list[earlier])) }
+    invariant adds_only(old facts, facts, list, by, cause)
+
     (before, after) = (list[at - 1], list[at])
     _ = facts.get_or_insert((before, after), Fact { before, after, by, cause })
   }
 }
 
 fn find_cycle(facts: Facts, node_count: Size) -> List<Fact>? {
-  require facts.all(((_, after), _) => 0 <= after < node_count)
+  proved require every pair, fact in facts { is_filed_under(pair, fact, node_count) }
+  claim match result {
+    some(cycle) => is_loop(cycle)
+      and every fact in cycle { facts.get((fact.before, fact.after)) == fact }
+    none => any order: List<Id> { keeps_facts(order, facts, node_count) }
+  }
+
+  graph = graph_of(facts, node_count)
+  proof every_sort_keeps_the_facts(graph, facts)
+  cycle = try short_cycle(graph)
+  prove every at, id in cycle { facts.has((id, cycle.get(at + 1) else cycle[0])) }
+  List.filled_by(cycle.size, at => facts[(cycle[at], cycle.get(at + 1) else cycle[0])])
+}
+
+fn graph_of(facts: Facts, node_count: Size) -> List<List<Id>> {
+  proved require every pair, fact in facts { is_filed_under(pair, fact, node_count) }
+  claim result.size == node_count and is_graph(result)
+  claim has_only_facts(result, facts) and every pair, _ in facts { result[pair.0].has(pair.1) }
 
   var graph = List.filled(node_count, List<Id>())
   for (before, after), _ in facts {
-    invariant graph.size == node_count and is_graph(graph)
+    invariant graph.size == node_count and has_only_facts(graph, facts)
+    invariant every pair, _ in facts { _rest.has(pair) or graph[pair.0].has(pair.1) }
 
     graph[before].push(after)
   }
 
-  cycle = try short_cycle(graph)
-  List.filled_by(cycle.size, at => facts[(cycle[at], cycle.get(at + 1) else cycle[0])])
+  graph
 }
 
-// Turns "N lists A before B" and "N lists B before C" into "N lists A before C".
-fn join_runs(cycle: [Fact]) -> List<Fact> {
+// Turns "N lists A before B" and "N lists B before C" into "N lists A before C". Only the claims
+// need the family.
+fn join_runs(family: [Node], cycle: [Fact]) -> List<Fact> {
+  proved require is_family(family), is_loop(cycle), every fact in cycle { is_true(family, fact) }
+  claim is_chain(family, result)
+
+  proof runs_join(family)
   var joined = List<Fact>()
-  for fact in cycle {
+  for done, fact in cycle {
+    invariant is_path(joined) and every each in joined { is_true(family, each) }
+    invariant every each in joined {
+      any earlier in 0..done { cycle[earlier].before == each.before }
+    }
+
+    invariant (joined.size == 0) == (done == 0)
+    invariant if done > 0 {
+      joined[0].before == cycle[0].before and joined[joined.size - 1].after == cycle[done - 1].after
+    }
+
     if edit joined.last() is some(last) and is_one_run(last, fact) {
       last.after = fact.after
     } else {
@@ -71,6 +149,7 @@ fn join_runs(cycle: [Fact]) -> List<Fact> {
 
   // The cycle may have started in the middle of a run.
   last = joined[joined.size - 1]
+  prove is_chain(family, joined) and joined.size > 1
   if is_one_run(last, joined[0]) {
     joined[0].before = last.before
     joined.truncate(joined.size - 1)
@@ -81,4 +160,41 @@ fn join_runs(cycle: [Fact]) -> List<Fact> {
 
 fn is_one_run(first: Fact, second: Fact) -> Bool {
   first.cause is :listed and second.cause is :listed and first.by == second.by
+}
+
+// The claim on a chain is written in these terms.
+
+pub spec fn is_chain(family: [Node], facts: [Fact]) -> Bool {
+  is_loop(facts) and every fact in facts { is_true(family, fact) }
+}
+
+pub spec fn is_loop(facts: [Fact]) -> Bool {
+  facts.size > 0 and is_path(facts) and facts[facts.size - 1].after == facts[0].before
+}
+
+// Each fact starts where the one before it ended, and no two start at the same node.
+spec fn is_path(facts: [Fact]) -> Bool {
+  every j in 1..facts.size {
+    facts[j - 1].after == facts[j].before and every i in 0..j { facts[i].before != facts[j].before }
+  }
+}
+
+pub spec fn is_true(family: [Node], fact: Fact) -> Bool {
+  Fact { before, after, by, cause } = fact
+  node = family.get(by) else return false
+  0 <= before < family.size and 0 <= after < family.size and match cause {
+    :extends => by == before and node.parents.has(after)
+    :listed => comes_before(node.parents, before, after)
+    :tie => comes_before(node.order, before, after)
+      and first_parent_with(family, node, before) is some(first)
+      and first_parent_with(family, node, after) is some(second)
+      and first < second
+  }
+}
+
+// The position of the first of a node's parents to have this ancestor in its order.
+pub spec fn first_parent_with(family: [Node], node: Node, ancestor: Id) -> Int? {
+  node.parents.find_where(
+    parent => 0 <= parent < family.size and family[parent].order.has(ancestor)
+  )
 }

@@ -2,7 +2,7 @@
 
 part proofs/merge
 
-import ./ordering { all_renamed, are_below, has_no_repeats, keeps, renamed }
+import ./ordering { all_renamed, are_below, are_neighbors, has_no_repeats, keeps, renamed }
 
 // Merges the lists by repeatedly taking the first head that appears in no list's tail. Returns none
 // if items remain and every head is in some tail.

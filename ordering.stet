@@ -19,6 +19,10 @@ pub spec fn has_no_repeats<T: Exact>(order: [T]) -> Bool {
   }
 }
 
+pub spec fn are_neighbors<T: Exact>(list: [T], first: T, second: T) -> Bool {
+  any at in 1..list.size { list[at - 1] == first and list[at] == second }
+}
+
 pub spec fn has_twice<T: Exact>(list: [T], item: T) -> Bool { comes_before(list, item, item) }
 
 // Each number is from 0 up to the limit.

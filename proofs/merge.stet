@@ -45,7 +45,7 @@ proof fn keeps_with_head<T: Exact>(order: [T], list: [T], head: T) {
 }
 
 // If any order keeps the lists, the item that's earliest in it is in no tail, so C3 isn't stuck.
-proof fn c3_finds_an_order<T: Exact>(lists: [[T]], order: [T]) {
+pub proof fn c3_finds_an_order<T: Exact>(lists: [[T]], order: [T]) {
   require keeps_all(order, lists)
   decreases lists.sum(list => list.size)
   claim c3(lists) is not none
@@ -87,5 +87,48 @@ pub proof fn c3_ignores_names<T: Exact>(names: [T], lists: [[Int]]) {
     c3_ignores_names(names, rest)
   } else {
     prove first_free_head(named) is none
+  }
+}
+
+pub proof fn c3_starts_with_a_head(lists: [[Int]], order: [Int]) {
+  require c3(lists) == order, order.size > 0
+  claim any list in lists { list.size > 0 and list[0] == order[0] }
+}
+
+// If two items come out as neighbors and no list made them so, then both were free heads, and the
+// first won by being in an earlier list.
+pub proof fn c3_breaks_ties(lists: [[Int]], order: [Int], at: Int) {
+  require c3(lists) == order, 0 < at < order.size
+  require every list in lists { not are_neighbors(list, order[at - 1], order[at]) }
+  decreases at
+  claim every j, list in lists {
+    if list.has(order[at]) {
+      any i in 0..j { lists[i].has(order[at - 1]) }
+    }
+  }
+
+  head = first_free_head(lists) else return
+  rest = without_head(lists, head)
+  c3_keeps_all(lists)
+  prove order[0] == head and c3(rest) == order[1..]
+  if at == 1 {
+    prove first_free_head(rest) == order[1]
+    prove every j, list in lists {
+      if list.has(order[1]) { list[0] == order[1] }
+    } by {
+      prove every k in 1..rest[j].size { rest[j][k] != order[1] }
+    }
+
+    prove is_in_no_tail(lists, order[1])
+  } else {
+    prove every j, list in rest { not are_neighbors(list, order[at - 1], order[at]) } by {
+      prove not are_neighbors(lists[j], order[at - 1], order[at])
+    }
+
+    c3_breaks_ties(rest, order[1..], at - 1)
+    prove every j, list in lists {
+      list.has(order[at]) == rest[j].has(order[at])
+        and list.has(order[at - 1]) == rest[j].has(order[at - 1])
+    }
   }
 }
