@@ -2,14 +2,16 @@
 
 part proofs/conflict
 
-import ./chain { Fact, find_chain }
+import ./chain { Fact, find_chain, first_parent_with, is_chain, is_true, parents_are_members }
 import ./declared { declares, has_order, is_declared, order_is_as_declared, order_of, parents_of }
 import ./lineage { Declaration }
 import ./node {
   Id, Node, is_family, lists_to_merge, names_of, order_from, order_is_merged, order_is_stored,
   parent_lists,
 }
-import ./ordering { are_below, renamed, swapped }
+import ./ordering {
+  are_below, comes_before, has_no_repeats, no_order_keeps_a_loop, renamed, swapped,
+}
 import ./swaps {
   Exchange, exchange_keeps_parents, exchanged, find_fixes, is_exchange, is_fix, parents_after,
 }
@@ -56,6 +58,7 @@ pub fn explain(family: [Node]) -> Conflict {
     swaps: fixes.map(exchange => swap_for(family, exchange)),
   }
 
+  prove every at, fact in facts { is_link_for(family, fact, conflict.chain[at]) }
   prove every at, exchange in fixes {
     is_fix(family, exchange) and is_swap_for(family, exchange, conflict.swaps[at])
   }
@@ -64,6 +67,7 @@ pub fn explain(family: [Node]) -> Conflict {
     if is_declared_in(declarations, family) { is_explained(declarations, conflict) }
   } by {
     family_is_as_declared(declarations, family)
+    chain_holds(declarations, family, facts, conflict.chain)
     fixes_resolve(declarations, family, fixes, conflict.swaps)
   }
 
@@ -71,6 +75,10 @@ pub fn explain(family: [Node]) -> Conflict {
 }
 
 fn link_for(family: [Node], fact: Fact) -> Link {
+  proved require is_family(family), is_true(family, fact)
+  claim is_link_for(family, fact, result)
+
+  proof parents_are_members(family)
   node = family[fact.by]
   reason: Reason = match fact.cause {
     :extends => :extends
@@ -88,8 +96,11 @@ fn link_for(family: [Node], fact: Fact) -> Link {
 
 // The first of a node's parents to have this ancestor in its order.
 fn parent_with(family: [Node], node: Node, ancestor: Id) -> Text {
-  parent = node.parents.first_where(each => family[each].order.has(ancestor))
-    else panic("an ancestor comes from a parent")
+  proved require are_below(node.parents, family.size),
+    first_parent_with(family, node, ancestor) is not none
+  claim is_name_of(family, node, first_parent_with(family, node, ancestor), result)
+
+  parent = node.parents.first_where(each => family[each].order.has(ancestor)) else never
   family[parent].name
 }
 
@@ -145,7 +156,37 @@ Conflict is Shown {
 
 pub spec fn is_explained(declarations: [Declaration], conflict: Conflict) -> Bool {
   is_at_fault(declarations, conflict.node)
+    and is_loop(conflict.chain)
+    and (every link in conflict.chain {
+      holds(declarations, link) and is_involved(declarations, conflict.node, link.declared_by)
+    })
     and every swap in conflict.swaps { resolves(declarations, conflict.node, swap) }
+}
+
+// Each link leads to the next, the last leads back to the first, and no node is passed twice.
+pub spec fn is_loop(chain: [Link]) -> Bool {
+  chain.size > 1
+    and has_no_repeats(chain.map(link => link.before))
+    and every at, link in chain { link.after == (chain.get(at + 1) else chain[0]).before }
+}
+
+// What the link says is true of the declarations.
+pub spec fn holds(declarations: [Declaration], link: Link) -> Bool {
+  parents = parents_of(declarations, link.declared_by)
+  match link.reason {
+    :extends => link.declared_by == link.before and parents.has(link.after)
+    :listed => comes_before(parents, link.before, link.after)
+    :merged(first, second) => comes_before(parents, first, second)
+      and order_of(declarations, first).has(link.before)
+      and order_of(declarations, second).has(link.after)
+      and comes_before(order_of(declarations, link.declared_by), link.before, link.after)
+  }
+}
+
+// The other is the node itself, or one of its ancestors.
+pub spec fn is_involved(declarations: [Declaration], name: Text, other: Text) -> Bool {
+  other == name
+    or any parent in parents_of(declarations, name) { order_of(declarations, parent).has(other) }
 }
 
 // The swap is of two neighbors, and once it's made, the node has an order.

@@ -1,5 +1,7 @@
 // The terms that the claims about orders are written in.
 
+part proofs/ordering
+
 pub spec fn comes_before<T: Exact>(order: [T], first: T, second: T) -> Bool {
   any j in 0..order.size {
     order[j] == second and any i in 0..j { order[i] == first }

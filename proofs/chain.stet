@@ -175,17 +175,6 @@ proof fn keeps_by_neighbors(order: [Id], facts: Facts, node_count: Int, list: Li
   neighbors_suffice(order.reversed(), list, list.size)
 }
 
-pub proof fn neighbors_suffice<T: Exact>(order: [T], list: [T], count: Int) {
-  require has_no_repeats(order), 0 <= count <= list.size
-  require every at in 1..list.size { comes_before(order, list[at - 1], list[at]) }
-  decreases count
-  claim every j in 0..count {
-    every i in 0..j { comes_before(order, list[i], list[j]) }
-  }
-
-  if count > 0 { neighbors_suffice(order, list, count - 1) }
-}
-
 // No true fact is about one node, and two in a run make a third.
 proof fn runs_join(family: [Node]) {
   require is_family(family)

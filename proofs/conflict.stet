@@ -92,3 +92,82 @@ proof fn fixes_resolve(
     swap_is_as_exchange(declarations, family, fixes[at], swap)
   }
 }
+
+spec fn is_link_for(family: [Node], fact: Fact, link: Link) -> Bool {
+  if not is_true(family, fact) { return false }
+  node = family[fact.by]
+  link.before == family[fact.before].name
+    and link.after == family[fact.after].name
+    and link.declared_by == node.name
+    and match link.reason {
+      :extends => fact.cause is :extends
+      :listed => fact.cause is :listed
+      :merged(first, second) => fact.cause is :tie
+        and is_name_of(family, node, first_parent_with(family, node, fact.before), first)
+        and is_name_of(family, node, first_parent_with(family, node, fact.after), second)
+    }
+}
+
+// It's the name of the node's parent at that position.
+spec fn is_name_of(family: [Node], node: Node, position: Int?, name: Text) -> Bool {
+  position is some(at)
+    and node.parents.get(at) is some(id)
+    and family.get(id) is some(parent)
+    and parent.name == name
+}
+
+proof fn chain_holds(declarations: [Declaration], family: [Node], facts: [Fact], chain: [Link]) {
+  require is_family(family), is_declared_in(declarations, family), is_chain(family, facts)
+  require chain.size == facts.size, every at, fact in facts { is_link_for(family, fact, chain[at]) }
+  claim is_loop(chain)
+  claim every at, link in chain {
+    holds(declarations, link)
+      and is_involved(declarations, family[family.size - 1].name, link.declared_by)
+  } by {
+    link_holds(declarations, family, facts[at], link)
+    member_is_involved(declarations, family, facts[at].by)
+  }
+
+  parents_are_members(family)
+  prove facts[0].before != facts[0].after
+  prove every at, fact in facts {
+    0 <= fact.before < family.size and chain[at].before == names_of(family)[fact.before]
+  }
+}
+
+proof fn link_holds(declarations: [Declaration], family: [Node], fact: Fact, link: Link) {
+  require is_family(family), is_declared_in(declarations, family), is_link_for(family, fact, link)
+  claim holds(declarations, link)
+
+  family_is_as_declared(declarations, family)
+  parents_are_members(family)
+  node = family[fact.by]
+  names = names_of(family)
+  prove parents_of(declarations, node.name) == renamed(names, node.parents)
+    and order_of(declarations, node.name) == renamed(names, node.order)
+  if link.reason is :merged(first, second) {
+    prove comes_before(renamed(names, node.parents), first, second)
+    prove order_of(declarations, first).has(link.before)
+    prove order_of(declarations, second).has(link.after)
+  }
+}
+
+proof fn member_is_involved(declarations: [Declaration], family: [Node], id: Id) {
+  require is_family(family), is_declared_in(declarations, family), 0 <= id < family.size
+  claim is_involved(declarations, family[family.size - 1].name, family[id].name)
+
+  family_is_as_declared(declarations, family)
+  parents_are_members(family)
+  refused = family[family.size - 1]
+  at = first_parent_with(family, refused, id) else return
+  prove parents_of(declarations, refused.name)[at] == family[refused.parents[at]].name
+  prove order_of(declarations, family[refused.parents[at]].name).has(family[id].name)
+}
+
+// A chain's links contradict each other: whatever the order, it breaks one of them.
+pub proof fn no_order_keeps_a_chain(chain: [Link], order: [Text]) {
+  require is_loop(chain), has_no_repeats(order)
+  claim any link in chain { not comes_before(order, link.before, link.after) }
+
+  no_order_keeps_a_loop(order, chain.map(link => link.before))
+}
