@@ -160,7 +160,13 @@ pub spec fn is_explained(declarations: [Declaration], conflict: Conflict) -> Boo
     and (every link in conflict.chain {
       holds(declarations, link) and is_involved(declarations, conflict.node, link.declared_by)
     })
-    and every swap in conflict.swaps { resolves(declarations, conflict.node, swap) }
+    and (every swap in conflict.swaps {
+      resolves(declarations, conflict.node, swap)
+        and is_involved(declarations, conflict.node, swap.node)
+    })
+    and every swap: Swap {
+      if resolves(declarations, conflict.node, swap) { conflict.swaps.has(swap) }
+    }
 }
 
 // Each link leads to the next, the last leads back to the first, and no node is passed twice.

@@ -2,12 +2,13 @@
 
 part proofs/swaps
 
-import ./chain { Fact }
+import ./chain { Fact, is_chain, is_true, parents_are_members }
+import ./merge { c3, c3_adds_nothing, c3_keeps_all, keeps_with_head }
 import ./node {
   Id, Node, has_parents_first, is_family, is_sound, linearize, lists_to_merge, order_from,
-  order_is_inherited, order_is_merged, parent_lists,
+  order_is_below, order_is_inherited, order_is_merged, parent_lists,
 }
-import ./ordering { swapped }
+import ./ordering { are_below, comes_before, has_no_repeats, keeps, no_order_keeps_a_loop, swapped }
 
 // Exchanges a node's parents at `at` and `at + 1`.
 pub data Exchange { node: Id, at: Size }
@@ -15,27 +16,52 @@ pub data Exchange { node: Id, at: Size }
 // Returns each exchange that would by itself give the whole family orders, with descendants before
 // their ancestors. The family is the `ancestry` of a refused node.
 pub fn find_fixes(family: [Node], chain: [Fact]) -> List<Exchange> {
-  proved require is_family(family)
+  proved require is_family(family), is_chain(family, chain)
   claim every exchange in result { is_fix(family, exchange) }
+  claim every exchange: Exchange {
+    if is_fix(family, exchange) { result.has(exchange) }
+  }
 
-  var fixes = candidates(family, chain).filter(exchange => resolves(family, exchange))
+  tried = candidates(family, chain)
+  prove every exchange: Exchange {
+    if is_fix(family, exchange) { tried.has(exchange) }
+  } by {
+    a_fix_breaks_the_chain(family, chain, exchange)
+  }
+
+  var fixes = tried.filter(exchange => resolves(family, exchange))
+  prove every exchange in tried {
+    if is_fix(family, exchange) { fixes.has(exchange) }
+  }
+
+  spec unsorted = fixes
   fixes.sort_by(exchange => (-exchange.node, exchange.at))
+  prove every exchange in unsorted { fixes.has(exchange) }
   fixes
 }
 
 // An exchange that leaves each fact of the chain true can't help, so it isn't worth a trial.
 fn candidates(family: [Node], chain: [Fact]) -> List<Exchange> {
+  proved require is_family(family), is_chain(family, chain)
   claim every exchange in result { is_exchange(family, exchange) }
+  claim every exchange: Exchange {
+    if is_exchange(family, exchange) and chain.any(fact => may_break(family, exchange, fact)) {
+      result.has(exchange)
+    }
+  }
 
+  proof parents_are_members(family)
   var found = Set<Exchange>(), behind_ties = Set<Id>()
-  for fact in chain {
+  for done, fact in chain {
     invariant every exchange in found { is_exchange(family, exchange) }
+    invariant every id in behind_ties { 0 <= id < family.size }
+    invariant every earlier in chain[..done] { is_covered(family, earlier, found, behind_ties) }
 
     node = family[fact.by]
     match fact.cause {
       :extends => {}
       :listed => {
-        at = node.parents.find(fact.before) else panic("a listed node is a parent")
+        at = node.parents.find(fact.before) else never
         if node.parents[at + 1] == fact.after { found.add(Exchange { node: fact.by, at }) }
       }
       // A change to any list that went into a merge may break its tie the other way.
@@ -43,8 +69,26 @@ fn candidates(family: [Node], chain: [Fact]) -> List<Exchange> {
     }
   }
 
+  spec listed = found
   for id in behind_ties {
-    for at in 0..family[id].parents.size - 1 { found.add(Exchange { node: id, at }) }
+    invariant every exchange in found { is_exchange(family, exchange) }
+    invariant every exchange in listed { found.has(exchange) }
+    invariant every exchange: Exchange {
+      if is_exchange(family, exchange)
+          and behind_ties.has(exchange.node)
+          and not _rest.has(exchange.node) {
+        found.has(exchange)
+      }
+    }
+
+    spec earlier = found
+    for at in 0..family[id].parents.size - 1 {
+      invariant every exchange: Exchange {
+        found.has(exchange) == (earlier.has(exchange) or (exchange.node == id and exchange.at < at))
+      }
+
+      found.add(Exchange { node: id, at })
+    }
   }
 
   found.keys()

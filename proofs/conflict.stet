@@ -88,8 +88,62 @@ proof fn fixes_resolve(
     is_fix(family, exchange) and is_swap_for(family, exchange, swaps[at])
   }
 
-  claim every at, swap in swaps { resolves(declarations, family[family.size - 1].name, swap) } by {
+  require every exchange: Exchange {
+    if is_fix(family, exchange) { fixes.has(exchange) }
+  }
+
+  spec name = family[family.size - 1].name
+  claim every at, swap in swaps {
+    resolves(declarations, name, swap) and is_involved(declarations, name, swap.node)
+  } by {
     swap_is_as_exchange(declarations, family, fixes[at], swap)
+    member_is_involved(declarations, family, fixes[at].node)
+  }
+
+  claim every swap: Swap {
+    if resolves(declarations, name, swap) { swaps.has(swap) }
+  } by {
+    if resolves(declarations, name, swap) { is_listed(declarations, family, fixes, swaps, swap) }
+  }
+}
+
+proof fn is_listed(
+  declarations: [Declaration],
+  family: [Node],
+  fixes: [Exchange],
+  swaps: [Swap],
+  swap: Swap,
+) {
+  require is_family(family), is_declared_in(declarations, family), swaps.size == fixes.size
+  require every at, exchange in fixes { is_swap_for(family, exchange, swaps[at]) }
+  require every exchange: Exchange {
+    if is_fix(family, exchange) { fixes.has(exchange) }
+  }
+
+  require resolves(declarations, family[family.size - 1].name, swap)
+  claim swaps.has(swap)
+
+  if names_of(family).find(swap.node) is some(id) {
+    parents_are_members(family)
+    parents = renamed(names_of(family), family[id].parents)
+    prove parents_of(declarations, swap.node) == parents and has_no_repeats(parents)
+    at = parents.find(swap.first) else return
+    exchange = Exchange { node: id, at }
+    prove is_swap_for(family, exchange, swap)
+    swap_is_as_exchange(declarations, family, exchange, swap)
+    found = fixes.find(exchange) else return
+    prove swaps[found] == swap
+  } else {
+    // A swap outside the family changes nothing in it.
+    mended = with_swap(declarations, swap)
+    prove every id, name in names_of(family) {
+      is_declared(mended, name)
+        and parents_of(mended, name) == renamed(names_of(family), parent_lists(family)[id])
+    } by {
+      swap_changes_one_node(declarations, swap, name)
+    }
+
+    family_is_as_declared(mended, family)
   }
 }
 

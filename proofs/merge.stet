@@ -39,7 +39,7 @@ pub proof fn c3_keeps_all<T: Exact>(lists: [[T]]) {
   }
 }
 
-proof fn keeps_with_head<T: Exact>(order: [T], list: [T], head: T) {
+pub proof fn keeps_with_head<T: Exact>(order: [T], list: [T], head: T) {
   require keeps(order, list)
   claim keeps([head] + order, list) and keeps([head] + order, [head] + list)
 }
