@@ -7,7 +7,10 @@ part proofs/chain
 
 import ./cycles { has_each_node_once, is_graph, is_targets_first, short_cycle }
 import ./merge { c3_breaks_ties, c3_finds_an_order, c3_starts_with_a_head, keeps_all }
-import ./node { Id, Node, is_family, is_sound, lists_to_merge, order_is_inherited, parent_lists }
+import ./node {
+  Id, Node, has_no_repeated_ids, is_family, is_sound, lists_to_merge, order_is_inherited,
+  parent_lists,
+}
 import ./ordering {
   are_below, are_neighbors, comes_before, has_no_repeats, keeps, neighbors_suffice,
 }

@@ -2,6 +2,9 @@
 
 pub module
 
+// A mistake in the declarations has to come back as a Problem, and never as a crash.
+must not panic
+
 part proofs/lineage
 
 import ./conflict { is_declared_in, is_explained }
@@ -12,10 +15,10 @@ import ./declared {
 }
 import ./merge { keeps_all }
 import ./node {
-  Id, Node, ancestry, has_parents_first, is_ancestry, is_sound, linearize, lists_to_merge, names_of,
-  order_is_stored, parent_lists, stays_sound,
+  Id, Node, ancestry, has_no_repeated_ids, has_parents_first, is_ancestry, is_sound, linearize,
+  lists_to_merge, names_of, order_is_stored, parent_lists, stays_sound,
 }
-import ./ordering { has_no_repeats, has_twice, keeps, renamed }
+import ./ordering { are_below, has_no_repeats, has_twice, keeps, renamed }
 
 pub type Conflict = conflict.Conflict
 pub type Link = conflict.Link
@@ -179,8 +182,13 @@ pub fn Hierarchy.add(edit self, declaration: Declaration) fails Problem {
   if declaration.parents.has(name) { fail :cycle([name]) }
   id = @nodes.size
   parents = find_parents(@ids, declaration)
+  prove are_below(parents, @nodes.size)
   parent_orders = parents.map(parent => @nodes[parent].order[..])
   prove parents == @ids_of(declaration.parents)
+  prove every parent in parents { has_no_repeats(@nodes[parent].order) } by {
+    has_no_repeated_ids(@nodes, parent)
+  }
+
   order = linearize(id, parents, parent_orders) else {
     family = ancestry(@nodes, name, parents)
     prove renamed(names_of(@nodes), parents) == declaration.parents
@@ -284,6 +292,8 @@ fn Hierarchy.order_after(self, name: Str, after: Str) -> [Id] fails LookupError 
 }
 
 fn Hierarchy.first_with_key(self, ids: [Id], key: Str) -> Text? {
+  proved require are_below(ids, @nodes.size)
+
   @nodes[try ids.first_where(id => @nodes[id].keys.has(key))].name
 }
 
@@ -291,7 +301,11 @@ fn Hierarchy.id_of(self, name: Str) -> Id fails LookupError {
   @ids.get(name) else fail :unknown_node(name)
 }
 
-fn Hierarchy.names(self, ids: [Id]) -> List<Text> { ids.map(id => @nodes[id].name) }
+fn Hierarchy.names(self, ids: [Id]) -> List<Text> {
+  proved require are_below(ids, @nodes.size)
+
+  ids.map(id => @nodes[id].name)
+}
 
 // The claims above are written in these terms.
 

@@ -7,6 +7,7 @@ import ./ordering { all_renamed, are_below, are_neighbors, has_no_repeats, keeps
 // Merges the lists by repeatedly taking the first head that appears in no list's tail. Returns none
 // if items remain and every head is in some tail.
 pub fn merge(lists: [[Int]]) -> List<Int>? {
+  proved require counts_fit(lists)
   claim result == c3(lists)
   claim if result is some(order) { keeps_all(order, lists) and adds_nothing(order, lists) }
   claim if result is none {
@@ -40,10 +41,18 @@ pub fn merge(lists: [[Int]]) -> List<Int>? {
 type TailCounts = Map<Int, Int>
 
 fn count_tails(lists: [[Int]]) -> TailCounts {
+  proved require counts_fit(lists)
   claim counts_tails(result, lists)
 
   var in_tails = TailCounts()
-  for list in lists {
+  for done, list in lists {
+    invariant counts_tails(in_tails, lists[..done])
+
+    prove every item: Int {
+      lists[..done].sum(each => times_in_tail(each, item)) + times_in_tail(list, item)
+        <= lists.sum(each => times_in_tail(each, item))
+    }
+
     if not list.is_empty() { count_items(edit in_tails, list[1..]) }
   }
 
@@ -51,6 +60,10 @@ fn count_tails(lists: [[Int]]) -> TailCounts {
 }
 
 fn count_items(edit counts: TailCounts, items: [Int]) {
+  proved require every item: Int {
+    (counts.get(item) else 0) + items.count_of(item) <= Int.max_value()
+  }
+
   claim every item: Int {
     (counts.get(item) else 0) == ((old counts).get(item) else 0) + items.count_of(item)
   }
@@ -87,8 +100,19 @@ fn remove_head(edit rest: List<[Int]>, edit in_tails: TailCounts, head: Int) {
 
     list = rest[at]
     if list.first() != head { continue }
-    if list.size > 1 { in_tails[list[1]] -= 1 }
+    if list.size > 1 {
+      proof is_counted(in_tails, rest, at)
+      in_tails[list[1]] -= 1
+    }
+
     rest[at] = list[1..]
+  }
+}
+
+// No item appears so often that its count would overflow.
+pub spec fn counts_fit(lists: [[Int]]) -> Bool {
+  every item: Int {
+    lists.sum(list => times_in_tail(list, item)) <= Int.max_value()
   }
 }
 

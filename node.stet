@@ -3,9 +3,10 @@
 part proofs/node, proofs/ancestry
 
 import ./merge {
-  adds_nothing, c3, c3_adds_nothing, c3_ignores_names, c3_keeps_all, keeps_all, merge, merged_order,
+  adds_nothing, c3, c3_adds_nothing, c3_ignores_names, c3_keeps_all, counts_fit_without_repeats,
+  keeps_all, merge, merged_order,
 }
-import ./ordering { all_renamed, are_below, has_no_repeats, renamed }
+import ./ordering { all_renamed, are_below, has_no_repeats, keeps, renamed }
 
 // A node's position in the list of nodes. A parent is added before its children, so its id is
 // lower.
@@ -18,6 +19,7 @@ pub data Node { name: Text, parents: List<Id>, keys: Set<Text>, order: List<Id> 
 pub fn linearize(id: Id, parents: [Id], take parent_orders: List<[Id]>) -> List<Id>? {
   spec lists = old parent_orders + [parents]
 
+  proved require every list in lists { has_no_repeats(list) }
   claim (result is none) == (c3(lists) is none)
   claim if result is some(order) { is_linearization(order, id, lists) }
   claim if result is none {
@@ -25,6 +27,7 @@ pub fn linearize(id: Id, parents: [Id], take parent_orders: List<[Id]>) -> List<
   }
 
   parent_orders.push(parents)
+  proof counts_fit_without_repeats(parent_orders)
   ancestors = try merge(parent_orders)
   [id] + ancestors
 }

@@ -29,9 +29,14 @@ pub fn find_fixes(family: [Node], chain: [Fact]) -> List<Exchange> {
     a_fix_breaks_the_chain(family, chain, exchange)
   }
 
-  var fixes = tried.filter(exchange => resolves(family, exchange))
-  prove every exchange in tried {
-    if is_fix(family, exchange) { fixes.has(exchange) }
+  var fixes = List<Exchange>()
+  for done, exchange in tried {
+    invariant every each in fixes { is_fix(family, each) }
+    invariant every each in tried[..done] {
+      if is_fix(family, each) { fixes.has(each) }
+    }
+
+    if resolves(family, exchange) { fixes.push(exchange) }
   }
 
   spec unsorted = fixes
@@ -123,6 +128,11 @@ fn resolves(family: [Node], exchange: Exchange) -> Bool {
     }
 
     prove parent_orders == lists[id].map(parent => order_from(lists, parent))
+    prove every parent in parents { has_no_repeats(order_from(lists, parent)) } by {
+      order_keeps_its_lists(lists, parent)
+    }
+
+    prove has_no_repeats(parents) by { parents_are_members(family) }
     proof order_is_merged(lists, id)
     proof conflict_spreads(family, exchange, id, family.size - 1)
     order = linearize(id, parents, parent_orders) else return false

@@ -66,18 +66,6 @@ pub proof fn parents_are_members(family: [Node]) {
   }
 }
 
-proof fn has_no_repeated_ids(nodes: [Node], id: Id) {
-  require 0 <= id < nodes.size, is_sound(nodes, id)
-  claim has_no_repeats(nodes[id].parents)
-    and has_no_repeats(nodes[id].order)
-    and are_below(nodes[id].order, id + 1)
-
-  node = nodes[id]
-  prove keeps(node.order[1..], lists_to_merge(nodes, node.parents)[node.parents.size])
-  prove keeps(node.order[1..], node.parents)
-  prove every at in 1..node.order.size { node.order[at] == node.order[1..][at - 1] }
-}
-
 proof fn new_pairs_are_ties(family: [Node], facts: Facts, id: Id) {
   require is_family(family), 0 <= id < family.size, has_written(family, facts)
   require every earlier in 0..id { has_neighbors(facts, family[earlier].order) }

@@ -11,6 +11,31 @@ spec fn counts_tails(in_tails: TailCounts, lists: [[Int]]) -> Bool {
   }
 }
 
+pub proof fn counts_fit_without_repeats(lists: [[Int]]) {
+  require lists.size <= Int.max_value(), every list in lists { has_no_repeats(list) }
+  claim counts_fit(lists)
+
+  prove every item: Int { lists.sum(list => times_in_tail(list, item)) <= lists.size } by {
+    prove every list in lists { times_in_tail(list, item) <= 1 } by { appears_once(list, item) }
+  }
+}
+
+proof fn appears_once(list: [Int], item: Int) {
+  require has_no_repeats(list)
+  decreases list.size
+  claim list.count_of(item) <= 1
+
+  if list.size > 0 { appears_once(list[1..], item) }
+}
+
+proof fn is_counted(in_tails: TailCounts, lists: [[Int]], at: Int) {
+  require counts_tails(in_tails, lists), 0 <= at < lists.size, lists[at].size > 1
+  claim in_tails.get(lists[at][1]) is some(count) and count > 0
+
+  prove times_in_tail(lists[at], lists[at][1]) > 0
+  prove lists.sum(list => times_in_tail(list, lists[at][1])) > 0
+}
+
 proof fn removing_a_head_shrinks<T: Exact>(lists: [[T]], head: T) {
   require any list in lists { list.size > 0 and list[0] == head }
   claim without_head(lists, head).sum(list => list.size) < lists.sum(list => list.size)

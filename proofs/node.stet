@@ -65,3 +65,15 @@ pub proof fn order_is_stored(nodes: [Node], id: Id) {
   orders = parents.map(parent => order_from(parent_lists(nodes), parent))
   prove orders + [parents] == lists_to_merge(nodes, parents)
 }
+
+pub proof fn has_no_repeated_ids(nodes: [Node], id: Id) {
+  require 0 <= id < nodes.size, is_sound(nodes, id)
+  claim has_no_repeats(nodes[id].parents)
+    and has_no_repeats(nodes[id].order)
+    and are_below(nodes[id].order, id + 1)
+
+  node = nodes[id]
+  prove keeps(node.order[1..], lists_to_merge(nodes, node.parents)[node.parents.size])
+  prove keeps(node.order[1..], node.parents)
+  prove every at in 1..node.order.size { node.order[at] == node.order[1..][at - 1] }
+}
