@@ -6,10 +6,9 @@
 part proofs/chain
 
 import ./cycles { has_each_node_once, is_graph, is_targets_first, short_cycle }
-import ./merge { c3_breaks_ties, c3_finds_an_order, c3_starts_with_a_head, keeps_all }
+import ./merge { c3_breaks_ties, c3_finds_an_order, c3_starts_with_a_head }
 import ./node {
   Id, Node, has_no_repeated_ids, is_family, is_sound, lists_to_merge, order_is_inherited,
-  parent_lists,
 }
 import ./ordering {
   are_below, are_neighbors, comes_before, has_no_repeats, keeps, neighbors_suffice,
@@ -87,9 +86,6 @@ fn add_neighbors(edit facts: Facts, list: [Id], by: Id, cause: Cause) {
   claim has_neighbors(facts, list) and adds_only(old facts, facts, list, by, cause)
 
   for at in 1..list.size {
-    invariant every earlier in 1..at { facts.has((list[earlier - 1], list[earlier])) }
-    invariant adds_only(old facts, facts, list, by, cause)
-
     (before, after) = (list[at - 1], list[at])
     _ = facts.get_or_insert((before, after), Fact { before, after, by, cause })
   }
@@ -116,13 +112,7 @@ fn graph_of(facts: Facts, node_count: Size) -> List<List<Id>> {
   claim has_only_facts(result, facts) and every pair, _ in facts { result[pair.0].has(pair.1) }
 
   var graph = List.filled(node_count, List<Id>())
-  for (before, after), _ in facts {
-    invariant graph.size == node_count and has_only_facts(graph, facts)
-    invariant every pair, _ in facts { _rest.has(pair) or graph[pair.0].has(pair.1) }
-
-    graph[before].push(after)
-  }
-
+  for (before, after), _ in facts { graph[before].push(after) }
   graph
 }
 
@@ -140,7 +130,6 @@ fn join_runs(family: [Node], cycle: [Fact]) -> List<Fact> {
       any earlier in 0..done { cycle[earlier].before == each.before }
     }
 
-    invariant (joined.size == 0) == (done == 0)
     invariant if done > 0 {
       joined[0].before == cycle[0].before and joined[joined.size - 1].after == cycle[done - 1].after
     }

@@ -12,9 +12,7 @@ import ./node {
 import ./ordering {
   are_below, comes_before, has_no_repeats, no_order_keeps_a_loop, renamed, swapped,
 }
-import ./swaps {
-  Exchange, exchange_keeps_parents, exchanged, find_fixes, is_exchange, is_fix, parents_after,
-}
+import ./swaps { Exchange, exchanged, find_fixes, is_exchange, is_fix, parents_after }
 
 pub data Conflict {
   node: Text,
@@ -58,11 +56,6 @@ pub fn explain(family: [Node]) -> Conflict {
     swaps: fixes.map(exchange => swap_for(family, exchange)),
   }
 
-  prove every at, fact in facts { is_link_for(family, fact, conflict.chain[at]) }
-  prove every at, exchange in fixes {
-    is_fix(family, exchange) and is_swap_for(family, exchange, conflict.swaps[at])
-  }
-
   prove every declarations: List<Declaration> {
     if is_declared_in(declarations, family) { is_explained(declarations, conflict) }
   } by {
@@ -78,7 +71,6 @@ fn link_for(family: [Node], fact: Fact) -> Link {
   proved require is_family(family), is_true(family, fact)
   claim is_link_for(family, fact, result)
 
-  proof parents_are_members(family)
   node = family[fact.by]
   reason: Reason = match fact.cause {
     :extends => :extends
@@ -154,6 +146,7 @@ Conflict is Shown {
 
 // The claims about conflicts are written in these terms.
 
+// The node is at fault, the chain is a loop of true links, and the swaps are just those that work.
 pub spec fn is_explained(declarations: [Declaration], conflict: Conflict) -> Bool {
   is_at_fault(declarations, conflict.node)
     and is_loop(conflict.chain)

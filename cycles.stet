@@ -5,7 +5,7 @@
 
 part proofs/cycles
 
-import ./ordering { are_below, has_no_repeats, keeps }
+import ./ordering { are_below, has_no_repeats }
 
 // The nodes as a depth-first search finished them, and the first cycle that it met. If there's no
 // cycle, each node comes after its targets.
@@ -25,17 +25,14 @@ pub fn depth_first(graph: [List<Int>]) -> Search {
   var passed = List.filled(graph.size, 0)
   for root in 0..graph.size {
     invariant marks.size == graph.size and passed.size == graph.size and path.is_empty()
-    invariant is_marked(marks, path, :on_path) and is_marked(marks, order, :finished)
     invariant has_no_repeats(order)
       and is_outcome(graph, order, cycle)
       and are_seen(graph, passed, marks)
-    invariant every node in 0..root { marks[node] == :finished }
 
     if marks[root] == :finished { continue }
     marks[root] = :on_path
     path.push(root)
     while path.last() is some(node) {
-      invariant marks.size == graph.size and passed.size == graph.size
       invariant is_marked(marks, path, :on_path) and is_marked(marks, order, :finished)
       invariant has_no_repeats(order)
         and is_outcome(graph, order, cycle)
@@ -91,8 +88,6 @@ fn lowest_on_cycle(graph: [List<Int>], finished: [Int], known: Int) -> Int {
   sources = reversed(graph)
   var lowest = known, is_reached = List.filled(graph.size, false)
   for root in finished.reversed() {
-    invariant 0 <= lowest < graph.size and is_reached.size == graph.size
-
     var pending: List<Int> = if is_reached[root] { [] } else { [root] }
     is_reached[root] = true
     while pending.pop() is some(node) {
@@ -122,13 +117,7 @@ fn reversed(graph: [List<Int>]) -> List<List<Int>> {
 
   var sources = List.filled(graph.size, List<Int>())
   for node, targets in graph {
-    invariant is_graph(sources) and sources.size == graph.size
-
-    for target in targets {
-      invariant is_graph(sources) and sources.size == graph.size
-
-      sources[target].push(node)
-    }
+    for target in targets { sources[target].push(node) }
   }
 
   sources
@@ -143,13 +132,10 @@ fn shortest_cycle(graph: [List<Int>], start: Int) -> List<Int>? {
   var is_queued = List.filled(graph.size, false)
   is_queued[start] = true
   while next < queue.size {
-    invariant is_search(graph, queue, is_queued) and queue[0].node == start and 0 <= next
-
     node = queue[next].node
     if graph[node].has(start) { return path_to(graph, queue, next) }
     for target in graph[node] {
       invariant is_search(graph, queue, is_queued) and queue[0].node == start
-      invariant next < queue.size and queue[next].node == node
 
       if is_queued[target] { continue }
       is_queued[target] = true

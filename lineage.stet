@@ -15,8 +15,8 @@ import ./declared {
 }
 import ./merge { keeps_all }
 import ./node {
-  Id, Node, ancestry, has_no_repeated_ids, has_parents_first, is_ancestry, is_sound, linearize,
-  lists_to_merge, names_of, order_is_stored, parent_lists, stays_sound,
+  Id, Node, ancestry, has_no_repeated_ids, is_sound, linearize, lists_to_merge, names_of,
+  order_is_stored, parent_lists, stays_sound,
 }
 import ./ordering { are_below, has_no_repeats, has_twice, keeps, renamed }
 
@@ -123,10 +123,6 @@ fn parents_first(declarations: [Declaration]) -> List<Int> fails Problem {
   }
 
   positions = positions_of(declarations)
-  prove every declaration in declarations {
-    parents_of(declarations, declaration.name) == declaration.parents
-  }
-
   var graph = List<List<Int>>()
   for done, declaration in declarations {
     invariant graph.size == done

@@ -48,11 +48,6 @@ fn count_tails(lists: [[Int]]) -> TailCounts {
   for done, list in lists {
     invariant counts_tails(in_tails, lists[..done])
 
-    prove every item: Int {
-      lists[..done].sum(each => times_in_tail(each, item)) + times_in_tail(list, item)
-        <= lists.sum(each => times_in_tail(each, item))
-    }
-
     if not list.is_empty() { count_items(edit in_tails, list[1..]) }
   }
 

@@ -6,7 +6,7 @@ import ./merge {
   adds_nothing, c3, c3_adds_nothing, c3_ignores_names, c3_keeps_all, counts_fit_without_repeats,
   keeps_all, merge, merged_order,
 }
-import ./ordering { all_renamed, are_below, has_no_repeats, keeps, renamed }
+import ./ordering { all_renamed, are_below, has_no_repeats, renamed }
 
 // A node's position in the list of nodes. A parent is added before its children, so its id is
 // lower.

@@ -3,10 +3,10 @@
 part proofs/swaps
 
 import ./chain { Fact, is_chain, is_true, parents_are_members }
-import ./merge { c3, c3_adds_nothing, c3_keeps_all, keeps_with_head }
+import ./merge { c3_adds_nothing, c3_keeps_all, keeps_with_head }
 import ./node {
-  Id, Node, has_parents_first, is_family, is_sound, linearize, lists_to_merge, order_from,
-  order_is_below, order_is_inherited, order_is_merged, parent_lists,
+  Id, Node, has_parents_first, is_family, linearize, lists_to_merge, order_from, order_is_below,
+  order_is_inherited, order_is_merged, parent_lists,
 }
 import ./ordering { are_below, comes_before, has_no_repeats, keeps, no_order_keeps_a_loop, swapped }
 

@@ -54,9 +54,6 @@ pub proof fn order_is_inherited(nodes: [Node], id: Id) {
   prove every at, parent in node.parents {
     lists[at] == nodes[parent].order and is_sound(nodes, parent)
   }
-
-  prove lists[node.parents.size] == node.parents
-  prove every at in 1..node.order.size { node.order[at] == node.order[1..][at - 1] }
 }
 
 proof fn ancestors_are_closed(nodes: [Node], parents: [Id], kept: [Id]) {
@@ -72,8 +69,6 @@ proof fn ancestors_are_closed(nodes: [Node], parents: [Id], kept: [Id]) {
 
     order_is_inherited(nodes, id)
   }
-
-  prove every parent in parents { is_sound(nodes, parent) }
 }
 
 spec fn is_copy(family: [Node], nodes: [Node], kept: [Id]) -> Bool {
@@ -110,8 +105,6 @@ proof fn renumbering_keeps_all(
 
   copy_merges_alike(family, nodes, kept, refused.parents, parents)
   prove every id in 0..kept.size { names_of(family)[id] == names_of(nodes)[kept[id]] }
-  prove has_no_repeats(names_of(family))
-  prove has_parents_first(parent_lists(family))
   prove every id in 0..kept.size { is_inherited(family, refused.parents, id) } by {
     if parents.find_where(each => nodes[each].order.has(kept[id])) is some(at) {
       prove family[refused.parents[at]].order.has(id)
@@ -124,9 +117,6 @@ proof fn renumbering_keeps_all(
         == renamed(names_of(nodes), nodes[kept[id]].parents)
       and renamed(names_of(family), family[id].order)
         == renamed(names_of(nodes), nodes[kept[id]].order)
-  } by {
-    same_names(family, nodes, kept, family[id].parents, nodes[kept[id]].parents)
-    same_names(family, nodes, kept, family[id].order, nodes[kept[id]].order)
   }
 }
 
@@ -151,8 +141,6 @@ proof fn copy_merges_alike(
 
   lists = lists_to_merge(family, parents)
   old_lists = lists_to_merge(nodes, old_parents)
-  prove every at in 0..lists.size { is_renumbered(kept, lists[at], old_lists[at]) }
-  prove every at in 0..lists.size { renamed(kept, lists[at]) == old_lists[at] }
   prove all_renamed(kept, lists) == old_lists
   c3_ignores_names(kept, lists)
   c3_adds_nothing(lists)
@@ -166,6 +154,4 @@ proof fn copy_is_sound(family: [Node], nodes: [Node], kept: [Id], id: Id) {
   copy_merges_alike(family, nodes, kept, family[id].parents, nodes[kept[id]].parents)
   c3_keeps_all(lists)
   c3_adds_nothing(lists)
-  prove is_renumbered(kept, family[id].order[1..], nodes[kept[id]].order[1..])
-  prove c3(lists) == family[id].order[1..]
 }

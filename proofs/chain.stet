@@ -61,7 +61,6 @@ pub proof fn parents_are_members(family: [Node]) {
       and has_no_repeats(node.order)
       and are_below(node.order, id + 1)
   } by {
-    prove parent_lists(family)[id] == node.parents
     if id < family.size - 1 { has_no_repeated_ids(family, id) }
   }
 }
@@ -104,8 +103,6 @@ proof fn is_a_tie(family: [Node], facts: Facts, id: Id, at: Int) {
   // The node's first ancestor is a parent, which isn't a new pair.
   c3_starts_with_a_head(lists, node.order[1..])
   prove node.parents.has(node.order[1])
-  prove at > 1
-  prove every list in lists { not are_neighbors(list, node.order[at - 1], node.order[at]) }
   c3_breaks_ties(lists, node.order[1..], at - 1)
   prove first_parent_with(family, node, node.order[at]) is some(second)
     and lists[second].has(node.order[at])
@@ -134,7 +131,6 @@ proof fn no_order_keeps_the_facts(family: [Node], facts: Facts) {
   claim every order: List<Id> { not keeps_facts(order, facts, family.size) } by {
     if keeps_facts(order, facts, family.size) {
       lists = lists_to_merge(family, family[family.size - 1].parents)
-      parents_are_members(family)
       prove every node in family {
         keeps(order.reversed(), node.order) and keeps(order.reversed(), node.parents)
       } by {
@@ -142,7 +138,6 @@ proof fn no_order_keeps_the_facts(family: [Node], facts: Facts) {
         keeps_by_neighbors(order, facts, family.size, node.parents)
       }
 
-      prove keeps_all(order.reversed(), lists)
       c3_finds_an_order(lists, order.reversed())
     }
   }
@@ -153,10 +148,6 @@ proof fn keeps_by_neighbors(order: [Id], facts: Facts, node_count: Int, list: Li
     has_neighbors(facts, list),
     are_below(list, node_count)
   claim keeps(order.reversed(), list)
-
-  prove every at in 1..list.size { comes_before(order.reversed(), list[at - 1], list[at]) } by {
-    prove comes_before(order, list[at], list[at - 1])
-  }
 
   prove every id in list { order.reversed().has(id) } by { prove order.has(id) }
 

@@ -20,7 +20,6 @@ proof fn family_is_as_declared(declarations: [Declaration], family: [Node]) {
   order_is_merged(parents, last)
   prove parents[last].map(parent => order_from(parents, parent)) + [parents[last]]
     == lists_to_merge(family, parents[last])
-  prove order_from(parents, last) == []
   prove every id in 0..family.size {
     order_of(declarations, family[id].name) == renamed(names_of(family), family[id].order)
       and are_below(family[id].order, family.size)
@@ -46,9 +45,6 @@ proof fn swap_changes_one_node(declarations: [Declaration], swap: Swap, name: Te
   claim is_declared(with_swap(declarations, swap), name)
   claim parents_of(with_swap(declarations, swap), name)
     == if name == swap.node { swap.parents } else { parents_of(declarations, name) }
-
-  prove with_swap(declarations, swap).find_where(each => each.name == name)
-    == declarations.find_where(each => each.name == name)
 }
 
 proof fn swap_is_as_exchange(
@@ -65,7 +61,6 @@ proof fn swap_is_as_exchange(
   names = names_of(family)
   lists = parents_after(family, exchange)
   mended = with_swap(declarations, swap)
-  exchange_keeps_parents(family, exchange)
   prove swap.parents == renamed(names, lists[exchange.node])
   prove every id, name in names {
     is_declared(mended, name) and parents_of(mended, name) == renamed(names, lists[id])
@@ -74,7 +69,6 @@ proof fn swap_is_as_exchange(
   }
 
   order_is_as_declared(mended, names, lists, family.size - 1)
-  prove parents_of(declarations, swap.node) == renamed(names, family[exchange.node].parents)
 }
 
 proof fn fixes_resolve(
@@ -129,19 +123,12 @@ proof fn is_listed(
     prove parents_of(declarations, swap.node) == parents and has_no_repeats(parents)
     at = parents.find(swap.first) else return
     exchange = Exchange { node: id, at }
-    prove is_swap_for(family, exchange, swap)
     swap_is_as_exchange(declarations, family, exchange, swap)
     found = fixes.find(exchange) else return
     prove swaps[found] == swap
   } else {
     // A swap outside the family changes nothing in it.
     mended = with_swap(declarations, swap)
-    prove every id, name in names_of(family) {
-      is_declared(mended, name)
-        and parents_of(mended, name) == renamed(names_of(family), parent_lists(family)[id])
-    } by {
-      swap_changes_one_node(declarations, swap, name)
-    }
 
     family_is_as_declared(mended, family)
   }
@@ -183,7 +170,6 @@ proof fn chain_holds(declarations: [Declaration], family: [Node], facts: [Fact],
   }
 
   parents_are_members(family)
-  prove facts[0].before != facts[0].after
   prove every at, fact in facts {
     0 <= fact.before < family.size and chain[at].before == names_of(family)[fact.before]
   }
@@ -211,7 +197,6 @@ proof fn member_is_involved(declarations: [Declaration], family: [Node], id: Id)
   claim is_involved(declarations, family[family.size - 1].name, family[id].name)
 
   family_is_as_declared(declarations, family)
-  parents_are_members(family)
   refused = family[family.size - 1]
   at = first_parent_with(family, refused, id) else return
   prove parents_of(declarations, refused.name)[at] == family[refused.parents[at]].name

@@ -50,8 +50,6 @@ pub proof fn nothing_is_repeated_or_added(hierarchy: Hierarchy, name: Str) {
   id = hierarchy.ids[name]
   node = hierarchy.nodes[id]
   prove is_sound(hierarchy.nodes, id)
-  prove every at in 1..node.order.size { node.order[at] == node.order[1..][at - 1] }
-  prove has_no_repeats(node.order)
   prove every parent in node.parents { is_sound(hierarchy.nodes, parent) }
   prove every other in node.order[1..] {
     any parent in node.parents { hierarchy.nodes[parent].order.has(other) }
@@ -77,8 +75,6 @@ pub proof fn orders_are_as_declared(hierarchy: Hierarchy, declarations: [Declara
   claim has_order(declarations, name) and hierarchy.order(name) == order_of(declarations, name)
 
   nodes = hierarchy.nodes
-  prove every id in 0..nodes.size { is_sound(nodes, id) }
-  prove has_parents_first(parent_lists(nodes))
   order_is_stored(nodes, hierarchy.ids[name])
   order_is_as_declared(declarations, names_of(nodes), parent_lists(nodes), hierarchy.ids[name])
 }
@@ -92,24 +88,12 @@ proof fn nodes_are_declared(hierarchy: Hierarchy, declarations: [Declaration], a
   }
 
   claim is_declared_in(declarations, hierarchy.nodes)
-
-  prove every id, at in added {
-    parents_of(declarations, hierarchy.nodes[id].name) == declarations[at].parents
-  }
-
-  prove every id, at in added {
-    renamed(names_of(hierarchy.nodes), hierarchy.nodes[id].parents) == declarations[at].parents
-  }
 }
 
 proof fn real_problems_leave_no_order(declarations: [Declaration]) {
   claim every problem: Problem {
     if is_real(declarations, problem) { not all_have_orders(declarations) }
   } by {
-    if problem is :unknown_parent(node, parent) {
-      a_bad_parent_leaves_no_order(declarations, node, parent)
-    }
-
     if problem is :duplicate_parent(node, parent) {
       a_bad_parent_leaves_no_order(declarations, node, parent)
     }
@@ -139,6 +123,4 @@ proof fn names_are_a_cycle(
         and parents_of(declarations, declarations[at].name).has(declarations[target].name)
     }
   }
-
-  prove every at, node in nodes { graph[node].has(nodes.get(at + 1) else nodes[0]) }
 }

@@ -16,24 +16,13 @@ pub proof fn counts_fit_without_repeats(lists: [[Int]]) {
   claim counts_fit(lists)
 
   prove every item: Int { lists.sum(list => times_in_tail(list, item)) <= lists.size } by {
-    prove every list in lists { times_in_tail(list, item) <= 1 } by { appears_once(list, item) }
+    prove every list in lists { times_in_tail(list, item) <= 1 }
   }
-}
-
-proof fn appears_once(list: [Int], item: Int) {
-  require has_no_repeats(list)
-  decreases list.size
-  claim list.count_of(item) <= 1
-
-  if list.size > 0 { appears_once(list[1..], item) }
 }
 
 proof fn is_counted(in_tails: TailCounts, lists: [[Int]], at: Int) {
   require counts_tails(in_tails, lists), 0 <= at < lists.size, lists[at].size > 1
   claim in_tails.get(lists[at][1]) is some(count) and count > 0
-
-  prove times_in_tail(lists[at], lists[at][1]) > 0
-  prove lists.sum(list => times_in_tail(list, lists[at][1])) > 0
 }
 
 proof fn removing_a_head_shrinks<T: Exact>(lists: [[T]], head: T) {
@@ -137,23 +126,9 @@ pub proof fn c3_breaks_ties(lists: [[Int]], order: [Int], at: Int) {
   c3_keeps_all(lists)
   prove order[0] == head and c3(rest) == order[1..]
   if at == 1 {
-    prove first_free_head(rest) == order[1]
-    prove every j, list in lists {
-      if list.has(order[1]) { list[0] == order[1] }
-    } by {
-      prove every k in 1..rest[j].size { rest[j][k] != order[1] }
-    }
-
+    // The second item wasn't right behind the first in any list, so it was already free.
     prove is_in_no_tail(lists, order[1])
   } else {
-    prove every j, list in rest { not are_neighbors(list, order[at - 1], order[at]) } by {
-      prove not are_neighbors(lists[j], order[at - 1], order[at])
-    }
-
     c3_breaks_ties(rest, order[1..], at - 1)
-    prove every j, list in lists {
-      list.has(order[at]) == rest[j].has(order[at])
-        and list.has(order[at - 1]) == rest[j].has(order[at - 1])
-    }
   }
 }

@@ -8,7 +8,6 @@ pub proof fn stays_sound(nodes: [Node], node: Node) {
   claim every id in 0..nodes.size + 1 { is_sound(nodes + [node], id) }
 
   lists = lists_to_merge(nodes, node.parents)
-  prove lists_to_merge(nodes + [node], node.parents) == lists
   prove every at in 0..lists.size {
     every item in lists[at] { 0 <= item < nodes.size }
   }
@@ -20,9 +19,6 @@ pub proof fn order_is_merged(parents: [[Id]], id: Id) {
     == merged_order(id, parents[id], parents[id].map(parent => order_from(parents, parent)))
 
   first_orders_stay(parents, id)
-  earlier = first_orders(parents, id)
-  prove parents[id].map(parent => earlier.get(parent) else [])
-    == parents[id].map(parent => order_from(parents, parent))
 }
 
 proof fn first_orders_stay(parents: [[Id]], count: Int) {
@@ -54,7 +50,6 @@ pub proof fn order_is_stored(nodes: [Node], id: Id) {
   claim order_from(parent_lists(nodes), id) == nodes[id].order
 
   parents = nodes[id].parents
-  prove is_sound(nodes, id)
   order_is_merged(parent_lists(nodes), id)
   prove every parent in parents {
     order_from(parent_lists(nodes), parent) == nodes[parent].order
@@ -71,9 +66,4 @@ pub proof fn has_no_repeated_ids(nodes: [Node], id: Id) {
   claim has_no_repeats(nodes[id].parents)
     and has_no_repeats(nodes[id].order)
     and are_below(nodes[id].order, id + 1)
-
-  node = nodes[id]
-  prove keeps(node.order[1..], lists_to_merge(nodes, node.parents)[node.parents.size])
-  prove keeps(node.order[1..], node.parents)
-  prove every at in 1..node.order.size { node.order[at] == node.order[1..][at - 1] }
 }

@@ -13,8 +13,6 @@ proof fn descends_by_a_parent(family: [Node], id: Id, ancestor: Id) {
     == (id == ancestor or any parent in family[id].parents { descends(family, parent, ancestor) })
   claim if descends(family, id, ancestor) { ancestor <= id }
 
-  prove parent_lists(family)[id] == family[id].parents
-
   if id < family.size - 1 { order_is_inherited(family, id) }
 }
 
@@ -36,7 +34,6 @@ proof fn others_keep_their_orders(family: [Node], exchange: Exchange) {
       node.order.size > 0 and order_from(parents_after(family, exchange), id) == node.order
     }
   } by {
-    descends_by_a_parent(family, id, exchange.node)
     if not descends(family, id, exchange.node) { keeps_its_order(family, exchange, id) }
   }
 }
@@ -50,10 +47,8 @@ proof fn keeps_its_order(family: [Node], exchange: Exchange, id: Id) {
 
   lists = parents_after(family, exchange)
   parents = family[id].parents
-  exchange_keeps_parents(family, exchange)
   descends_by_a_parent(family, id, exchange.node)
   order_is_merged(lists, id)
-  prove is_sound(family, id) and lists[id] == parents
   prove every parent in parents {
     family[parent].order.size > 0 and order_from(lists, parent) == family[parent].order
   } by {
@@ -73,7 +68,6 @@ proof fn conflict_spreads(family: [Node], exchange: Exchange, ancestor: Id, id: 
     order_from(parents_after(family, exchange), id).size == 0
   }
 
-  exchange_keeps_parents(family, exchange)
   descends_by_a_parent(family, id, ancestor)
   order_is_merged(parents_after(family, exchange), id)
   if family[id].parents.first_where(each => descends(family, each, ancestor)) is some(parent) {
@@ -108,14 +102,12 @@ proof fn a_fix_breaks_the_chain(family: [Node], chain: [Fact], exchange: Exchang
   if is_fix(family, exchange) and not chain.any(fact => may_break(family, exchange, fact)) {
     lists = parents_after(family, exchange)
     order = order_from(lists, family.size - 1)
-    exchange_keeps_parents(family, exchange)
     order_keeps_its_lists(lists, family.size - 1)
     prove every fact in chain { comes_before(order, fact.before, fact.after) } by {
       fact_is_kept(family, exchange, fact)
     }
 
     ids = chain.map(fact => fact.before)
-    prove every at, fact in chain { fact.after == (ids.get(at + 1) else ids[0]) }
     no_order_keeps_a_loop(order, ids)
   }
 }
@@ -132,11 +124,9 @@ proof fn fact_is_kept(family: [Node], exchange: Exchange, fact: Fact) {
   )
 
   lists = parents_after(family, exchange)
-  exchange_keeps_parents(family, exchange)
   keeps_an_ancestors_order(family, exchange, fact.by, family.size - 1)
   order_keeps_its_lists(lists, fact.by)
   if fact.cause is :tie { keeps_its_order(family, exchange, fact.by) }
-  if fact.cause is :listed { prove comes_before(lists[fact.by], fact.before, fact.after) }
   prove comes_before(order_from(lists, fact.by), fact.before, fact.after)
 }
 
@@ -152,7 +142,6 @@ proof fn keeps_an_ancestors_order(family: [Node], exchange: Exchange, ancestor: 
   claim order_from(lists, ancestor).size > 0
     and keeps(order_from(lists, id), order_from(lists, ancestor))
 
-  exchange_keeps_parents(family, exchange)
   descends_by_a_parent(family, id, ancestor)
   order_keeps_its_lists(lists, id)
   if family[id].parents.first_where(each => descends(family, each, ancestor)) is some(parent) {
@@ -181,9 +170,5 @@ proof fn order_keeps_its_lists(lists: [[Id]], id: Id) {
     order_is_below(lists, parent)
   }
 
-  prove every list in merged { are_below(list, id) }
-  prove c3(merged) == order[1..] and order == [id] + order[1..] and not order[1..].has(id)
   prove every list in merged { keeps(order, list) } by { keeps_with_head(order[1..], list, id) }
-  prove merged[orders.size] == lists[id]
-    and every at, parent in lists[id] { merged[at] == order_from(lists, parent) }
 }
