@@ -67,17 +67,35 @@ For every hierarchy that can be built:
 - A node's order starts with the node, and has its parents in the order that they were declared.
 - It has each ancestor once, and nothing else.
 - It never reverses two nodes of a parent's order.
-- It's the order that C3 gives: always the first head that's in no list's tail.
-- `add` accepts a declaration exactly when the name is new, the parents are known and different, and some order could keep the rules above. It leaves earlier nodes alone, and a refusal changes nothing.
-- If `Hierarchy.of` succeeds, every declaration is in the result, with its parents and keys.
+- It's the order that C3 gives: always the first head that's in no list's tail. It depends only on the declarations, and not on their sequence.
 - `supplier`, `next` and `next_supplier` answer as the table says, and fail only for a wrong name.
 
-These cover the calls that return. It isn't proved that no call panics.
+For building one:
+- `add` accepts a declaration exactly when the name is new, the parents are known and different, and some order could keep the rules above. It adds just that node, leaves earlier ones alone, and a refusal changes nothing.
+- `Hierarchy.of` succeeds exactly when the names are different and C3 gives each of them an order. The result has every declaration, with its parents and keys, and no other node.
+- The `Problem` of a refusal is real: the name is repeated, the parent is unknown or repeated, or the nodes extend each other in a cycle. A conflict's node has no order, though each of its parents has one.
 
-## What's checked or only tested
-Each swap is checked before it's suggested, by making it and merging again for every affected ancestor and the refused node.
+For every conflict:
+- Each link is true of the declarations, as its reason is described above, and comes from the refused node or an ancestor.
+- The links form a loop that passes no node twice, so no order could keep them all.
+- Each swap exchanges two neighboring parents, and once it's made, the refused node has an order. Every swap that would do so is listed.
 
-The rest is only tested, by examples and against a plain C3 on random hierarchies: that the swaps work and none is missed, that a chain's links are true and form a loop, which `Problem` is reported, and that `Hierarchy.of` accepts all that it should.
+No call panics, and that includes printing a problem.
+
+### Where the proofs stop
+- It isn't proved that a call ends, or how much time and memory it takes.
+- A swap is only proved to help the refused node and its ancestors. Building everything again may still meet another conflict.
+- The proofs rely on Stet's standard library, some of which is assumed and not proved.
+
+The claims are written in the terms at the end of lineage.stet and conflict.stet, and in declared.stet, which defines an order from names alone.
+
+## What's only tested
+These are tested by examples, and against a plain C3 on random hierarchies:
+- Which kind of `Problem` is reported when there are several.
+- That a `:merged` link appears only if the other two kinds don't explain the conflict.
+- That the swaps are listed once each, with a node's before its ancestors'.
+
+The wording of the messages, which `LookupError` a wrong name gets, and that a run of `:listed` links is joined into one are tested by examples. Which loop is shown, when there are several, is tested against Stet's package `graph`.
 
 ## Size
 Every node's order is stored, so memory grows with the sum of their lengths. These times are from test/large.stet, with an argument of 5:
