@@ -12,14 +12,35 @@ stet new "$work/caller" tool empty
 cd "$work/caller"
 stet add "$package" local/lineage
 
+# The program makes every call, and prints both kinds of failure. Its input isn't known in advance.
 cat > src/main.stet <<'END'
 must not panic
 
 import local/lineage { Declaration, Hierarchy }
 
+fn build(declarations: [Declaration], extra: Declaration) -> Hierarchy {
+  var hierarchy = Hierarchy.of(declarations) catch problem {
+    Console.print("{problem}")
+    Hierarchy.new()
+  }
+
+  hierarchy.add(extra) catch problem { Console.print("{problem}") }
+  hierarchy
+}
+
+fn ask(hierarchy: Hierarchy, name: Str, key: Str, after: Str) {
+  Console.print("{hierarchy.has(name)} {hierarchy.parents(name)} {hierarchy.order(name)}")
+  Console.print(hierarchy.supplier(name, key) else "nobody")
+  Console.print(hierarchy.next(name, after) else "nobody")
+  Console.print(hierarchy.next_supplier(name, key, after) else "nobody")
+}
+
 fn main() {
-  themes = Hierarchy.of([Declaration { name: "base" }])
-  Console.print("{themes.has("base")}")
+  words = Env.args().map(word => "{word}")
+  [name, key, after, ..] = words else return
+  declarations = words.map(word => Declaration { name: word, parents: words, keys: words })
+  hierarchy = build(declarations, Declaration { name, parents: words })
+  ask(hierarchy, name, key, after) catch error { Console.print("{error}") }
 }
 END
 
