@@ -40,6 +40,9 @@ pub fn merge(lists: [[Int]]) -> List<Int>? {
 // tail for every head.
 type TailCounts = Map<Int, Int>
 
+// If a precondition made this call itself, an importer couldn't prove its `must not panic`.
+const max_count = Int.max_value()
+
 fn count_tails(lists: [[Int]]) -> TailCounts {
   proved require counts_fit(lists)
   claim counts_tails(result, lists)
@@ -56,7 +59,7 @@ fn count_tails(lists: [[Int]]) -> TailCounts {
 
 fn count_items(edit counts: TailCounts, items: [Int]) {
   proved require every item: Int {
-    (counts.get(item) else 0) + items.count_of(item) <= Int.max_value()
+    (counts.get(item) else 0) + items.count_of(item) <= max_count
   }
 
   claim every item: Int {
@@ -106,9 +109,7 @@ fn remove_head(edit rest: List<[Int]>, edit in_tails: TailCounts, head: Int) {
 
 // No item appears so often that its count would overflow.
 pub spec fn counts_fit(lists: [[Int]]) -> Bool {
-  every item: Int {
-    lists.sum(list => times_in_tail(list, item)) <= Int.max_value()
-  }
+  every item: Int { lists.sum(list => times_in_tail(list, item)) <= max_count }
 }
 
 pub spec fn keeps_all<T: Exact>(order: [T], lists: [[T]]) -> Bool {

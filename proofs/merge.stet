@@ -12,7 +12,7 @@ spec fn counts_tails(in_tails: TailCounts, lists: [[Int]]) -> Bool {
 }
 
 pub proof fn counts_fit_without_repeats(lists: [[Int]]) {
-  require lists.size <= Int.max_value(), every list in lists { has_no_repeats(list) }
+  require lists.size <= max_count, every list in lists { has_no_repeats(list) }
   claim counts_fit(lists)
 
   prove every item: Int { lists.sum(list => times_in_tail(list, item)) <= lists.size } by {
