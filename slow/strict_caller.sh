@@ -15,6 +15,7 @@ stet add "$package" local/lineage
 # The program makes every call, and prints both kinds of failure. Its input isn't known in advance.
 cat > src/main.stet <<'END'
 must not panic
+must terminate
 
 import local/lineage { Declaration, Hierarchy }
 
