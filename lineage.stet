@@ -72,6 +72,7 @@ pub fn Hierarchy.new() -> Hierarchy { Hierarchy { nodes: [], ids: Map() } }
 
 // Builds a hierarchy from declarations in any order, and stops at the first problem.
 pub fn Hierarchy.of(declarations: [Declaration]) -> Hierarchy fails Problem {
+  claim terminates
   claim succeeds == all_have_orders(declarations)
   claim if fails problem { is_real(declarations, problem) }
   claim if succeeds {
@@ -160,6 +161,7 @@ fn positions_of(declarations: [Declaration]) -> Map<Text, Int> fails Problem {
 
 // Adds a node whose parents have already been added. A refusal changes nothing.
 pub fn Hierarchy.add(edit self, declaration: Declaration) fails Problem {
+  claim terminates
   claim succeeds == (old self).can_add(declaration)
   claim if succeeds { @follows(declaration) } else { identical(self, old self) }
   claim (old @nodes).is_prefix_of(@nodes)
@@ -234,6 +236,7 @@ pub fn Hierarchy.has(self, name: Str) -> Bool { @ids.has(name) }
 
 // A node's parents, as they were declared.
 pub fn Hierarchy.parents(self, name: Str) -> List<Text> fails LookupError {
+  claim terminates
   claim succeeds == @has(name)
 
   @names(@nodes[@id_of(name)].parents)
@@ -241,6 +244,7 @@ pub fn Hierarchy.parents(self, name: Str) -> List<Text> fails LookupError {
 
 // Whom to consult for a node: the node itself, and then each of its ancestors.
 pub fn Hierarchy.order(self, name: Str) -> List<Text> fails LookupError {
+  claim terminates
   claim succeeds == @has(name)
   claim if succeeds { are_names_of(@nodes, result, @nodes[@ids[name]].order) }
 
@@ -249,6 +253,7 @@ pub fn Hierarchy.order(self, name: Str) -> List<Text> fails LookupError {
 
 // The first in a node's order to have the key, which may be the node itself.
 pub fn Hierarchy.supplier(self, name: Str, key: Str) -> Text? fails LookupError {
+  claim terminates
   claim succeeds == @has(name)
   claim if succeeds { @is_first_supplier(result, @order(name), key) }
 
@@ -258,6 +263,7 @@ pub fn Hierarchy.supplier(self, name: Str, key: Str) -> Text? fails LookupError 
 // Who follows `after` in a node's order, or none if it's the last. That needn't be one of its own
 // ancestors, since the order is the node's.
 pub fn Hierarchy.next(self, name: Str, after: Str) -> Text? fails LookupError {
+  claim terminates
   claim succeeds == (@has(name) and @order(name).has(after))
   claim if succeeds {
     every at, each in @order(name) {
@@ -271,6 +277,7 @@ pub fn Hierarchy.next(self, name: Str, after: Str) -> Text? fails LookupError {
 // The first to have the key of those that follow `after` in a node's order. It's where a call of
 // "super" in `after` would go.
 pub fn Hierarchy.next_supplier(self, name: Str, key: Str, after: Str) -> Text? fails LookupError {
+  claim terminates
   claim succeeds == (@has(name) and @order(name).has(after))
   claim if succeeds {
     every at, each in @order(name) {
