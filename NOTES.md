@@ -13,7 +13,7 @@
 6. Each link of a conflict's chain is true of my declarations, and together they contradict each other.
 7. If I make a suggested swap, that node gets an order, and no swap that would work is left out.
 8. My declarations are refused only for a problem that they really have. Otherwise I get just the nodes that I declared.
-9. A mistake in my declarations never crashes my program.
+9. A mistake in my declarations never crashes my program, or sends it into an endless loop.
 
 ## Other rules that a user would notice
 - Names and keys are any text, even empty, and are compared byte for byte.

@@ -80,10 +80,10 @@ For every conflict:
 - The links form a loop that passes no node twice, so no order could keep them all.
 - Each swap exchanges two neighboring parents, and once it's made, the refused node has an order. Every swap that would do so is listed.
 
-No call panics, and that includes printing a problem.
+No call panics, and that includes printing a problem. Building and lookups always end. So a program with `must not panic` or `must terminate` can use the package, which slow/strict_caller.sh checks.
 
 ### Where the proofs stop
-- It isn't proved that a call ends, or how much time and memory it takes.
+- It isn't proved how much time and memory a call takes.
 - A swap is only proved to help the refused node and its ancestors. Building everything again may still meet another conflict.
 - The proofs rely on Stet's standard library, some of which is assumed and not proved.
 

@@ -39,6 +39,7 @@ pub fn depth_first(graph: [List<Int>]) -> Search {
         and are_seen(graph, passed, marks)
       invariant every each in 0..root { marks[each] == :finished }
       invariant is_path(graph, path) and marks[root] != :unseen
+      decreases (marks.count_of(:unseen), path.size, targets_left(graph, passed, path))
 
       if graph[node].get(passed[node]) is some(target) {
         passed[node] += 1
@@ -94,11 +95,14 @@ fn lowest_on_cycle(graph: [List<Int>], finished: [Int], known: Int) -> Int {
       invariant 0 <= lowest < graph.size
         and is_reached.size == graph.size
         and are_below(pending, graph.size)
+      decreases pending.size + is_reached.count_of(false)
 
+      spec left = pending.size + is_reached.count_of(false)
       for source in sources[node] {
         invariant 0 <= lowest < graph.size
           and is_reached.size == graph.size
           and are_below(pending, graph.size)
+        invariant pending.size + is_reached.count_of(false) == left
 
         if is_reached[source] { continue }
         is_reached[source] = true
@@ -132,10 +136,14 @@ fn shortest_cycle(graph: [List<Int>], start: Int) -> List<Int>? {
   var is_queued = List.filled(graph.size, false)
   is_queued[start] = true
   while next < queue.size {
+    decreases queue.size + is_queued.count_of(false) - next
+
+    spec total = queue.size + is_queued.count_of(false)
     node = queue[next].node
     if graph[node].has(start) { return path_to(graph, queue, next) }
     for target in graph[node] {
       invariant is_search(graph, queue, is_queued) and queue[0].node == start
+      invariant queue.size + is_queued.count_of(false) == total
 
       if is_queued[target] { continue }
       is_queued[target] = true

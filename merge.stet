@@ -29,6 +29,9 @@ pub fn merge(lists: [[Int]]) -> List<Int>? {
       none => c3(lists) is none
     }
 
+    decreases rest.sum(list => list.size)
+
+    proof removing_a_head_shrinks(rest, head)
     merged.push(head)
     remove_head(edit rest, edit in_tails, head)
   }

@@ -18,6 +18,14 @@ spec fn are_seen(graph: [List<Int>], passed: [Int], marks: [Mark]) -> Bool {
   }
 }
 
+// How many targets of the path's last node haven't been passed.
+spec fn targets_left(graph: [List<Int>], passed: [Int], path: [Int]) -> Int {
+  require passed.size == graph.size, are_below(path, graph.size)
+
+  node = path.last() else return 0
+  graph[node].size - passed[node]
+}
+
 // No node is visited twice, and each but the first was reached by an edge from an earlier one.
 spec fn is_tree(graph: [List<Int>], queue: [Visit]) -> Bool {
   queue.size > 0
