@@ -44,6 +44,20 @@ test "an order that a merge settled is traced to the declaration that broke the 
   ]
 }
 
+test "a merged link names both of the parents that bring its nodes in" {
+  expect chain("X; Y; S; A: S X; B: S Y; P: A B; Q: Y X; R: P Q") == [
+    "X comes before Y, because P lists A (which brings in X) before B (which brings in Y)",
+    "Y comes before X, because Q lists Y before X",
+  ]
+}
+
+test "a node that only inherited an order isn't blamed for it" {
+  expect chain("X; Y; A: X; B: X; P: A Y; D: B P; Q: Y X; R: D Q") == [
+    "X comes before Y, because P lists A (which brings in X) before Y",
+    "Y comes before X, because Q lists Y before X",
+  ]
+}
+
 fn is_listed_before(list: [Text], first: Str, second: Str) -> Bool {
   list.find(first) is some(at) and list[at + 1..].has(second)
 }
@@ -56,7 +70,11 @@ fn is_true(declarations: [Declaration], link: Link) -> Bool {
     :merged(first, second) => {
       order = known_order(declarations, link.declared_by)
       is_listed_before(parents, first, second)
-        and is_listed_before(order, link.before, link.after)
+        and order.find(link.before) is some(at)
+        and order.get(at + 1) == link.after
+        and not parents.any(parent => {
+          Set.of(known_order(declarations, parent)).has_all(Set.of([link.before, link.after]))
+        })
         and known_order(declarations, first).has(link.before)
         and known_order(declarations, second).has(link.after)
     }
