@@ -58,7 +58,7 @@ A `Conflict` has the refused `node`, a `chain` and `swaps`.
 Each `Link` of the chain says that `before` has to precede `after`, and the last leads back to the first. Its `reason` says how the node `declared_by` brought that about:
 - `:extends`: it's `before`, and `after` is its parent.
 - `:listed`: it lists both as parents, in that order.
-- `:merged(first, second)`: it reaches them through these two parents, and their sequence settled its own order. These only appear if the other two kinds don't explain the conflict.
+- `:merged(first, second)`: it reaches them through these two parents, and no parent has both, so the parents' sequence made them neighbors in its own order. These only appear if the other two kinds don't explain the conflict.
 
 Each `Swap` exchanges the neighbors `first` and `second` among the parents of its `node`, which is the refused node or one of its ancestors. Its `parents` is the new list. All the swaps that work by themselves are listed, and there may be none. A swap in an ancestor can also reorder that ancestor's other descendants, or give them a conflict, so build the hierarchy again once you've made it.
 

@@ -11,7 +11,7 @@ import ./node {
   Id, Node, has_no_repeated_ids, is_family, is_sound, lists_to_merge, order_is_inherited,
 }
 import ./ordering {
-  are_below, are_neighbors, comes_before, has_no_repeats, keeps, neighbors_suffice,
+  are_below, are_neighbors, comes_before, has_no_repeats, keeps, neighbors_suffice, were_neighbors,
 }
 
 // Why one node has to come before another.
@@ -179,10 +179,19 @@ pub spec fn is_true(family: [Node], fact: Fact) -> Bool {
   0 <= before < family.size and 0 <= after < family.size and match cause {
     :extends => by == before and node.parents.has(after)
     :listed => comes_before(node.parents, before, after)
-    :tie => comes_before(node.order, before, after)
+    :tie => are_neighbors(node.order, before, after)
+      and not any_parent_has_both(family, node, before, after)
       and first_parent_with(family, node, before) is some(first)
       and first_parent_with(family, node, after) is some(second)
       and first < second
+  }
+}
+
+pub spec fn any_parent_has_both(family: [Node], node: Node, first: Id, second: Id) -> Bool {
+  any parent in node.parents {
+    0 <= parent < family.size
+      and family[parent].order.has(first)
+      and family[parent].order.has(second)
   }
 }
 

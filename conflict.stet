@@ -10,7 +10,7 @@ import ./node {
   parent_lists,
 }
 import ./ordering {
-  are_below, comes_before, has_no_repeats, no_order_keeps_a_loop, renamed, swapped,
+  are_below, are_neighbors, comes_before, has_no_repeats, no_order_keeps_a_loop, renamed, swapped,
 }
 import ./swaps { Exchange, exchanged, find_fixes, is_exchange, is_fix, parents_after }
 
@@ -178,7 +178,12 @@ pub spec fn holds(declarations: [Declaration], link: Link) -> Bool {
     :merged(first, second) => comes_before(parents, first, second)
       and order_of(declarations, first).has(link.before)
       and order_of(declarations, second).has(link.after)
-      and comes_before(order_of(declarations, link.declared_by), link.before, link.after)
+      // With nothing between them, and no parent that has both, the order wasn't inherited.
+      and are_neighbors(order_of(declarations, link.declared_by), link.before, link.after)
+      and every parent in parents {
+        not (order_of(declarations, parent).has(link.before)
+          and order_of(declarations, parent).has(link.after))
+      }
   }
 }
 

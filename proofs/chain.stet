@@ -106,6 +106,13 @@ proof fn is_a_tie(family: [Node], facts: Facts, id: Id, at: Int) {
   c3_breaks_ties(lists, node.order[1..], at - 1)
   prove first_parent_with(family, node, node.order[at]) is some(second)
     and lists[second].has(node.order[at])
+  prove every k, parent in node.parents {
+    not (family[parent].order.has(node.order[at - 1]) and family[parent].order.has(node.order[at]))
+  } by {
+    if lists[k].has(node.order[at - 1]) and lists[k].has(node.order[at]) {
+      were_neighbors(node.order[1..], lists[k], at - 1)
+    }
+  }
 }
 
 proof fn every_sort_keeps_the_facts(graph: [List<Id>], facts: Facts) {

@@ -189,6 +189,15 @@ proof fn link_holds(declarations: [Declaration], family: [Node], fact: Fact, lin
     prove comes_before(renamed(names, node.parents), first, second)
     prove order_of(declarations, first).has(link.before)
     prove order_of(declarations, second).has(link.after)
+    prove are_neighbors(renamed(names, node.order), link.before, link.after)
+    prove every at, name in parents_of(declarations, node.name) {
+      not (order_of(declarations, name).has(link.before)
+        and order_of(declarations, name).has(link.after))
+    } by {
+      parent = family[node.parents[at]]
+      prove order_of(declarations, name) == renamed(names, parent.order)
+      prove not (parent.order.has(fact.before) and parent.order.has(fact.after))
+    }
   }
 }
 

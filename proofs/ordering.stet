@@ -19,3 +19,16 @@ pub proof fn no_order_keeps_a_loop<T: Exact>(order: [T], items: [T]) {
     not comes_before(order, item, items.get(at + 1) else items[0])
   }
 }
+
+// Neighbors in an order were neighbors in any list that it keeps and that has them both.
+pub proof fn were_neighbors<T: Exact>(order: [T], list: [T], at: Int) {
+  require has_no_repeats(order), keeps(order, list), 0 < at < order.size
+  require list.has(order[at - 1]), list.has(order[at])
+  claim are_neighbors(list, order[at - 1], order[at])
+
+  i = list.find(order[at - 1]) else return
+  j = list.find(order[at]) else return
+  prove i < j
+  prove comes_before(order, list[i], list[i + 1])
+  prove j == i + 1
+}
