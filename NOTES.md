@@ -2,7 +2,8 @@
 
 ## Open questions about the spec
 - **Whose parents may a swap exchange?** The spec doesn't say. Two parents that disagree can never be reconciled by reordering their child's list, so swaps are tried in the refused node and in its ancestors.
-- **Must a swap leave other nodes alone?** The spec only promises "that node's conflict". So a swap is checked against the refused node and all of its ancestors. One that's made in an ancestor can still reorder that ancestor's other descendants, or give them a conflict.
+- **Must a swap leave other nodes alone?** The spec only promises "that node's conflict". So a swap is checked against the refused node and all of its ancestors. One that's made in an ancestor can still reorder that ancestor's other descendants, or give them a conflict. If A lists X, Y and B lists Y, X, a child of both is told to swap in B or in A, even when D lists B, Y, X and only the swap in A leaves D an order. Such swaps could be marked, listed last or left out, at the cost of merging the other descendants too.
+- **How long may a refusal take?** The spec gives no sizes. A conflict comes with every swap that works, and trying them all can take half a minute for a node with 400 ancestors (see Size in README.md), even if the caller never reads them. The swaps could be found only on request, which changes `Conflict`, or the trials could have a limit, which gives up "no swap is left out" in rule 7.
 
 ## Rules that must always hold
 1. A node is consulted before its parents, and they're consulted in the order that I declared.

@@ -102,9 +102,11 @@ Every node's order is stored, so memory grows with the sum of their lengths. The
 
 | Hierarchy | Time |
 |-|-|
-| 500,000 nodes with three ancestors each | 0.5 s |
-| One node with 25,000 parents | 0.7 s |
-| One line of descent, 10,000 deep (400 MB of orders) | 1.7 s |
-| A conflict with a `:merged` link above 1,500 ancestors | 14 s |
+| 500,000 nodes with three ancestors each | 0.8 s |
+| One node with 25,000 parents | 1.1 s |
+| One line of descent, 10,000 deep (400 MB of orders) | 2.6 s |
+| A conflict with a `:merged` link above 1,500 ancestors | 18 s |
+| The same above 400 ancestors, half of which have up to 200 parents | 26 s |
+| A conflict whose chain has 1,500 `:listed` links, above 3,000 ancestors | 26 s |
 
-The last is the slow case, since every swap behind such a link is tried. Above 300 ancestors, it takes 0.15 s.
+**Refusing a node with hundreds of ancestors can be slow.** Each swap that might help is tried, and a trial can cost as much as building all of those ancestors again. At a fifth of those sizes, each of the three conflicts takes under 0.3 s. If your declarations come from strangers, build them inside `tasks.isolated`, with a limit on CPU time and memory.

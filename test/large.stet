@@ -51,8 +51,8 @@ fn long_chain(size: Int) -> Bool {
   conflict.chain.size == size and conflict.swaps.size == 1
 }
 
-// The slowest kind of conflict: it comes from a tie above many diamonds, so each of their swaps is
-// tried.
+// In the next three, many swaps have to be tried. This conflict comes from a tie above diamonds,
+// and any of their swaps might break it.
 fn tie_above_diamonds(size: Int) -> Bool {
   var all: List<Declaration> = [node("top0"), node("other")]
   for i in 0..size {
@@ -65,6 +65,30 @@ fn tie_above_diamonds(size: Int) -> Bool {
   all.push(node("opposed", ["other", "top0"]))
   all.push(node("child", ["tied", "opposed"]))
   conflict_in(all).swaps.map(swap => swap.node).sorted() == ["opposed", "tied"]
+}
+
+// Each layer lists all of those below it, so every trial has many long lists to merge.
+fn tie_above_layers(size: Int) -> Bool {
+  mixins = List.filled_by(size, i => "mixin{i}")
+  var all = mixins.map(name => node(name)) + [node("bundle", mixins), node("other")]
+  var below: List<Text> = ["bundle"]
+  for i in 0..size {
+    all.push(node("layer{i}", below))
+    below.insert(0, "layer{i}")
+  }
+
+  all.push(node("tied", [below[0], "other"]))
+  all.push(node("opposed", ["other", mixins[size - 1]]))
+  all.push(node("child", ["tied", "opposed"]))
+  conflict_in(all).swaps.map(swap => swap.node).sorted() == ["opposed", "tied"]
+}
+
+// There's no tie here, but each link of a long chain has a swap of its own.
+fn ring_of_pairs(size: Int) -> Bool {
+  pairs = List.filled_by(size, i => node("pair{i}", ["n{i}", "n{(i + 1) % size}"]))
+  child = node("child", pairs.map(pair => pair.name))
+  conflict = conflict_in(List.filled_by(size, i => node("n{i}")) + pairs + [child])
+  conflict.chain.size == size and conflict.swaps.size == size
 }
 
 fn run<E>(shape: Str, size: Int, is_right: fn(Int) -> Bool fails E) fails E | WrongAnswer {
@@ -81,4 +105,6 @@ fn main() {
   run("a long cycle", 100_000 * scale, long_cycle)
   run("a long chain", 2_000 * scale, long_chain)
   run("a tie above diamonds", 100 * scale, tie_above_diamonds)
+  run("a tie above layers", 40 * scale, tie_above_layers)
+  run("a ring of pairs", 300 * scale, ring_of_pairs)
 }
