@@ -143,7 +143,6 @@ fn join_runs(family: [Node], cycle: [Fact]) -> List<Fact> {
 
   // The cycle may have started in the middle of a run.
   last = joined[joined.size - 1]
-  prove is_chain(family, joined) and joined.size > 1
   if is_one_run(last, joined[0]) {
     joined[0].before = last.before
     joined.truncate(joined.size - 1)

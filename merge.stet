@@ -31,7 +31,6 @@ pub fn merge(lists: [[Int]]) -> List<Int>? {
 
     decreases rest.sum(list => list.size)
 
-    proof removing_a_head_shrinks(rest, head)
     merged.push(head)
     remove_head(edit rest, edit in_tails, head)
   }

@@ -102,7 +102,6 @@ proof fn is_a_tie(family: [Node], facts: Facts, id: Id, at: Int) {
 
   // The node's first ancestor is a parent, which isn't a new pair.
   c3_starts_with_a_head(lists, node.order[1..])
-  prove node.parents.has(node.order[1])
   c3_breaks_ties(lists, node.order[1..], at - 1)
   prove first_parent_with(family, node, node.order[at]) is some(second)
     and lists[second].has(node.order[at])

@@ -124,7 +124,6 @@ pub proof fn c3_breaks_ties(lists: [[Int]], order: [Int], at: Int) {
   head = first_free_head(lists) else return
   rest = without_head(lists, head)
   c3_keeps_all(lists)
-  prove order[0] == head and c3(rest) == order[1..]
   if at == 1 {
     // The second item wasn't right behind the first in any list, so it was already free.
     prove is_in_no_tail(lists, order[1])

@@ -25,10 +25,4 @@ pub proof fn were_neighbors<T: Exact>(order: [T], list: [T], at: Int) {
   require has_no_repeats(order), keeps(order, list), 0 < at < order.size
   require list.has(order[at - 1]), list.has(order[at])
   claim are_neighbors(list, order[at - 1], order[at])
-
-  i = list.find(order[at - 1]) else return
-  j = list.find(order[at]) else return
-  prove i < j
-  prove comes_before(order, list[i], list[i + 1])
-  prove j == i + 1
 }
