@@ -1,9 +1,7 @@
 # Notes
 
 ## Open questions about the spec
-- **Whose parents may a swap exchange?** The spec doesn't say. Two parents that disagree can never be reconciled by reordering their child's list, so swaps are tried in the refused node and in its ancestors.
-- **Must a swap leave other nodes alone?** The spec only promises "that node's conflict". So a swap is checked against the refused node and all of its ancestors. One that's made in an ancestor can still reorder that ancestor's other descendants, or give them a conflict. If A lists X, Y and B lists Y, X, a child of both is told to swap in B or in A, even when D lists B, Y, X and only the swap in A leaves D an order. Such swaps could be marked, listed last or left out, at the cost of merging the other descendants too.
-- **How long may a refusal take?** The spec gives no sizes. A conflict comes with every swap that works, and trying them all can take half a minute for a node with 400 ancestors (see Size in README.md), even if the caller never reads them. The swaps could be found only on request, which changes `Conflict`, or the trials could have a limit, which gives up "no swap is left out" in rule 7.
+None.
 
 ## Rules that must always hold
 1. A node is consulted before its parents, and they're consulted in the order that I declared.
@@ -15,12 +13,23 @@
 7. If I make a suggested swap, that node gets an order, and no swap that would work is left out.
 8. My declarations are refused only for a problem that they really have. Otherwise I get just the nodes that I declared.
 9. A mistake in my declarations never crashes my program, or sends it into an endless loop.
+10. After any edits and additions, I read back just what I last declared or swapped, and every answer, a node's parents included, is what a fresh build of that gives. A refused edit changes nothing.
+11. An edit's report misses no changed order or suppliers, and lists nothing that stayed the same.
 
 ## Other rules that a user would notice
 - Names and keys are any text, even empty, and are compared byte for byte.
 - A key that a declaration lists twice counts once.
-- A node can't be changed or removed once it's added. Build a new hierarchy instead.
 - `Hierarchy.of` reports a repeated name first, then an unknown or repeated parent, then a cycle, and then a conflict.
 - A node that lists itself as a parent is a cycle.
 - A conflict shows one chain, even if there are several. It passes no node twice, but needn't be the shortest.
 - The refused node's own swaps are listed first, and any node's come before those of its ancestors.
+- Swaps are tried in the refused node and in its ancestors. One that breaks another node is still listed, and isn't marked, since a preview shows that.
+- A refusal has no time limit, so that no working swap is left out.
+- An edit adds or replaces declarations, removes names, and then makes its swaps in turn. Only the end result is judged, and removal never spreads to children.
+- An edit is refused for a name that it has twice, then for removing an undeclared name, then for a swap that doesn't fit or has no node, and then for whatever a fresh build would be.
+- That fresh build has the edited declarations sorted by name, which settles the choice among problems of one kind. Among an edit's own mistakes of one kind, the first in its lists is reported.
+- A swap fits only if `first` is right before `second`, and exchanging them gives exactly its list. One that's written by hand with those two the other way round is refused.
+- An edit's report has the names added and removed, and each surviving node's changed order and suppliers, sorted by name and then key. A preview gives the same report or refusal.
+- A report prints one line for each entry, so an empty one prints nothing. An edit that changes a node's parents but no order or suppliers has an empty report.
+- An edit may cost a rebuild, but its report mustn't cost every node times every key when few nodes are affected.
+- Declarations are read back sorted by name, with their parents as declared, and their keys sorted, once each.
