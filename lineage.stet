@@ -242,6 +242,25 @@ pub fn Hierarchy.parents(self, name: Str) -> List<Text> fails LookupError {
   @names(@nodes[@id_of(name)].parents)
 }
 
+// A node's declaration as it now stands, with its keys sorted, once each.
+pub fn Hierarchy.declaration(self, name: Str) -> Declaration fails LookupError {
+  @declaration_of(@id_of(name))
+}
+
+// Every node's declaration, sorted by name.
+pub fn Hierarchy.declarations(self) -> List<Declaration> {
+  @sorted_names().map(name => @declaration_of(@ids[name]))
+}
+
+fn Hierarchy.declaration_of(self, id: Id) -> Declaration {
+  proved require 0 <= id < @nodes.size
+
+  node = @nodes[id]
+  Declaration { name: node.name, parents: @names(node.parents), keys: node.keys.keys().sorted() }
+}
+
+fn Hierarchy.sorted_names(self) -> List<Text> { @ids.keys().sorted() }
+
 // Whom to consult for a node: the node itself, and then each of its ancestors.
 pub fn Hierarchy.order(self, name: Str) -> List<Text> fails LookupError {
   claim terminates

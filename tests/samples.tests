@@ -3,12 +3,22 @@ import lineage { Conflict, Declaration, Hierarchy }
 import random
 import ./model
 
-// Reads declarations such as "O; A: O; B: A O".
+// Reads declarations such as "O; A: O; B: A O". Any keys follow a slash, as in "A: O / color font".
 pub fn declare(text: Str) -> List<Declaration> {
   text.split(';').map(line => {
-    (name, parents) = line.cut(':')
-    Declaration { name: name.trim(), parents: (parents else "").words().map(word => Text(word)) }
+    (head, keys) = line.cut('/')
+    (name, parents) = head.cut(':')
+    Declaration { name: name.trim(), parents: words(parents else ""), keys: words(keys else "") }
   })
+}
+
+pub fn words(text: Str) -> List<Text> { text.words().map(word => Text(word)) }
+
+pub fn themes() -> Hierarchy {
+  Hierarchy.of(
+    declare("base / color margin; dark: base / color; compact: base / margin")
+      + declare("night: dark compact; phone: compact dark")
+  )
 }
 
 pub fn add_all(declarations: [Declaration]) -> Hierarchy {
