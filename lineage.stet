@@ -13,6 +13,7 @@ import ./declared {
   a_bad_parent_leaves_no_order, a_cycle_has_no_order, extend_in_a_cycle, has_order,
   have_different_names, is_declared, order_is_as_declared, order_of, parents_of,
 }
+import ./edits { edited }
 import ./merge { keeps_all }
 import ./node {
   Id, Node, ancestry, has_no_repeated_ids, is_sound, linearize, lists_to_merge, names_of,
@@ -21,8 +22,10 @@ import ./node {
 import ./ordering { are_below, has_no_repeats, has_twice, keeps, renamed }
 
 pub type Conflict = conflict.Conflict
+pub type Edit = edits.Edit
 pub type Link = conflict.Link
 pub type Reason = conflict.Reason
+pub type Refusal = edits.Refusal
 pub type Swap = conflict.Swap
 
 // A node, with its parents in the order that they should be consulted, and the keys that it
@@ -230,6 +233,14 @@ fn find_parents(ids: Map<Text, Id>, declaration: Declaration) -> List<Id> fails 
   }
 
   parents
+}
+
+// Makes an edit. A refusal changes nothing.
+pub fn Hierarchy.apply(edit self, changes: Edit) fails Refusal { self = @rebuilt(changes) }
+
+fn Hierarchy.rebuilt(self, changes: Edit) -> Hierarchy fails Refusal {
+  declarations = edited(@declarations(), changes)
+  Hierarchy.of(declarations) catch problem { fail :problem(problem) }
 }
 
 pub fn Hierarchy.has(self, name: Str) -> Bool { @ids.has(name) }
