@@ -1,6 +1,6 @@
 // What an edit does to a hierarchy, and when it's refused.
-import lineage { Edit, Hierarchy, Refusal }
-import ./samples { declare, themes }
+import lineage { Conflict, Edit, Hierarchy, Refusal, Swap }
+import ./samples { declare, themes, words }
 
 // The refusal of an edit, which has to leave the hierarchy as it was.
 fn refusal(hierarchy: Hierarchy, changes: Edit) -> Refusal {
@@ -11,6 +11,15 @@ fn refusal(hierarchy: Hierarchy, changes: Edit) -> Refusal {
   }
 
   panic("it was accepted")
+}
+
+fn conflict(hierarchy: Hierarchy, changes: Edit) -> Conflict {
+  :problem(:conflict(found)) = refusal(hierarchy, changes) else panic("it isn't a conflict")
+  found
+}
+
+fn swap_in(node: Str, first: Str, second: Str, parents: Str) -> Swap {
+  Swap { node, first, second, parents: words(parents) }
 }
 
 test "a redeclared node has its parents and keys replaced, and keeps its children" {
@@ -61,8 +70,81 @@ test "a repeated name is refused first, then an unknown removal, and then a prob
   expect refusal(themes(), Edit { declarations }) == :problem(:unknown_parent("phone", "nobody"))
 }
 
+test "a suggested swap resolves the conflict, and then no longer fits" {
+  var hierarchy = themes()
+  declarations = declare("bedside: night phone")
+  found = conflict(hierarchy, Edit { declarations })
+  expect found.node == "bedside" and found.swaps.map(each => each.node) == ["phone", "night"]
+
+  swaps = found.swaps[..1]
+  hierarchy.apply(Edit { declarations, swaps })
+  expect hierarchy.parents("phone") == ["dark", "compact"]
+  expect refusal(hierarchy, Edit { swaps }) == :unfit_swap(swaps[0])
+}
+
+test "a conflict may be in a descendant that the edit doesn't mention" {
+  var hierarchy = themes()
+  declarations = declare("dark: compact / color")
+  found = conflict(hierarchy, Edit { declarations })
+  expect "{found}" == """
+    phone has no lookup order, since these can't all hold:
+      compact comes before dark, because phone lists compact before dark
+      dark comes before compact, because dark extends compact
+    This swap resolves it:
+      in phone, list dark before compact
+    """
+
+  hierarchy.apply(Edit { declarations, swaps: found.swaps })
+  expect hierarchy.order("phone") == ["phone", "dark", "compact", "base"]
+}
+
+test "swaps act in turn on the edit's own declarations, and keep the keys" {
+  var hierarchy = Hierarchy.of(declare("X; Y; Z"))
+  declarations = declare("A: X Y Z / k")
+  swaps = [swap_in("A", "X", "Y", "Y X Z"), swap_in("A", "X", "Z", "Y Z X")]
+  expect refusal(hierarchy, Edit { declarations, swaps: swaps.reversed() }) == :unfit_swap(swaps[1])
+
+  hierarchy.apply(Edit { declarations, swaps })
+  expect hierarchy.declaration("A") == declare("A: Y Z X / k")[0]
+}
+
+test "a swap has to exchange its two neighbors, and give exactly its list" {
+  hierarchy = Hierarchy.of(declare("W; X; Y; Z; A: X Y Z"))
+  unfit = each(
+    swap_in("A", "X", "Z", "Z Y X"),
+    swap_in("A", "Y", "X", "Y X Z"),
+    swap_in("A", "Y", "Z", "Y X Z"),
+    swap_in("A", "X", "Y", "Y X"),
+    swap_in("A", "X", "Y", "Y X W"),
+    swap_in("A", "X", "Y", "Y X Z W"),
+    swap_in("A", "X", "Y", "X Y Z"),
+    swap_in("W", "X", "Y", "Y X"),
+  )
+
+  expect refusal(hierarchy, Edit { swaps: [unfit] }) == :unfit_swap(unfit)
+}
+
+test "a swap is checked after the removals, and before the build" {
+  fitting = swap_in("phone", "compact", "dark", "dark compact")
+  unfit = swap_in("night", "compact", "dark", "dark compact")
+  swaps = [fitting, unfit]
+  expect refusal(themes(), Edit { removals: ["ghost"], swaps }) == :unknown_removal("ghost")
+  expect refusal(themes(), Edit { removals: ["phone"], swaps }) == :swap_without_node(fitting)
+  expect refusal(themes(), Edit { removals: ["base"], swaps }) == :unfit_swap(unfit)
+
+  // It fits the second pair of neighbors, so the repeated parent is left to the build.
+  declarations = declare("A: dark night dark night")
+  second = swap_in("A", "dark", "night", "dark night night dark")
+  expect refusal(themes(), Edit { declarations, swaps: [second] })
+    == :problem(:duplicate_parent("A", "night"))
+}
+
 test "each refusal says what's wrong" {
   expect "{Refusal.named_twice("A")}" == "A appears twice in the edit"
   expect "{Refusal.unknown_removal("A")}" == "A can't be removed, since it isn't declared"
+  stale = swap_in("A", "X", "Y", "Y X")
+  expect "{Refusal.swap_without_node(stale)}" == "can't swap parents in A, since it isn't declared"
+  expect "{Refusal.unfit_swap(stale)}"
+    == "a swap doesn't fit the parents of A: in A, list Y before X"
   expect "{Refusal.problem(:duplicate_parent("A", "B"))}" == "A lists B twice"
 }
