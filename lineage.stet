@@ -5,7 +5,7 @@ pub module
 // A mistake in the declarations has to come back as a Problem, and never as a crash.
 must not panic
 
-part proofs/lineage
+part report, proofs/lineage
 
 import ./conflict { is_declared_in, is_explained }
 import ./cycles { depth_first, is_cycle }
@@ -235,8 +235,18 @@ fn find_parents(ids: Map<Text, Id>, declaration: Declaration) -> List<Id> fails 
   parents
 }
 
-// Makes an edit. A refusal changes nothing.
-pub fn Hierarchy.apply(edit self, changes: Edit) fails Refusal { self = @rebuilt(changes) }
+// Makes an edit, and reports what it changed. A refusal changes nothing.
+pub fn Hierarchy.apply(edit self, changes: Edit) -> ignorable Report fails Refusal {
+  after = @rebuilt(changes)
+  report = compare(self, after)
+  self = after
+  report
+}
+
+// The report or refusal that `apply` would give.
+pub fn Hierarchy.preview(self, changes: Edit) -> Report fails Refusal {
+  compare(self, @rebuilt(changes))
+}
 
 fn Hierarchy.rebuilt(self, changes: Edit) -> Hierarchy fails Refusal {
   declarations = edited(@declarations(), changes)

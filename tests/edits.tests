@@ -2,12 +2,17 @@
 import lineage { Conflict, Edit, Hierarchy, Refusal, Swap }
 import ./samples { declare, themes, words }
 
-// The refusal of an edit, which has to leave the hierarchy as it was.
+// The refusal of an edit, which has to match its preview and leave the hierarchy as it was.
 fn refusal(hierarchy: Hierarchy, changes: Edit) -> Refusal {
   var edited = copy hierarchy
-  edited.apply(changes) catch refused {
+  _ = edited.apply(changes) catch refused {
     expect edited == hierarchy
-    return refused
+    _ = hierarchy.preview(changes) catch previewed {
+      expect previewed == refused
+      return refused
+    }
+
+    panic("its preview was accepted")
   }
 
   panic("it was accepted")
@@ -96,6 +101,16 @@ test "a conflict may be in a descendant that the edit doesn't mention" {
 
   hierarchy.apply(Edit { declarations, swaps: found.swaps })
   expect hierarchy.order("phone") == ["phone", "dark", "compact", "base"]
+}
+
+test "a preview shows that a swap would break another node" {
+  hierarchy = Hierarchy.of(declare("X; Y; A: X Y; B: Y X; D: B Y X"))
+  declarations = declare("C: A B")
+  swaps = conflict(hierarchy, Edit { declarations }).swaps
+  expect swaps.map(each => each.node) == ["B", "A"]
+  expect conflict(hierarchy, Edit { declarations, swaps: swaps[..1] }).node == "D"
+  expect "{hierarchy.preview(Edit { declarations, swaps: swaps[1..] })}"
+    == "added C\norder of A: from [A, X, Y] to [A, Y, X]"
 }
 
 test "swaps act in turn on the edit's own declarations, and keep the keys" {
