@@ -1,5 +1,5 @@
 // What an accepted edit reports.
-import lineage { Edit, Hierarchy, OrderChange, Report, Swap }
+import lineage { Edit, Hierarchy, OrderChange, Report, SupplierChange, Swap }
 import ./samples { declare, themes, words }
 
 // The report on an edit, which has to match its preview.
@@ -13,6 +13,10 @@ fn report(hierarchy: Hierarchy, changes: Edit) -> Report {
 
 fn reordered(node: Str, before: Str, after: Str) -> OrderChange {
   OrderChange { node, before: words(before), after: words(after) }
+}
+
+fn resupplied(node: Str, key: Str, before: Str, after: Str) -> SupplierChange {
+  SupplierChange { node, key, before: words(before), after: words(after) }
 }
 
 const dark_first = Swap {
@@ -31,6 +35,59 @@ test "a swap reorders its node, and an added node is only listed as added" {
       added: ["bedside"],
       orders: [reordered("phone", "phone compact dark base", "phone dark compact base")],
     }
+}
+
+test "a new key changes the suppliers of each descendant, even behind the first" {
+  hierarchy = themes()
+  expect report(hierarchy, Edit { declarations: declare("compact: base / color margin") })
+    == Report {
+      suppliers: [
+        resupplied("compact", "color", "base", "compact base"),
+        resupplied("night", "color", "dark base", "dark compact base"),
+        resupplied("phone", "color", "dark base", "compact dark base"),
+      ],
+    }
+
+  expect hierarchy.supplier("phone", "color") == "dark"
+}
+
+test "a descendant that stays the same isn't reported" {
+  changes = Edit { declarations: declare("dark: compact / color"), swaps: [dark_first] }
+  expect report(themes(), changes) == Report {
+    orders: [
+      reordered("dark", "dark base", "dark compact base"),
+      reordered("phone", "phone compact dark base", "phone dark compact base"),
+    ],
+    suppliers: [resupplied("dark", "margin", "base", "compact base")],
+  }
+}
+
+test "a removed node is only listed as removed" {
+  changes = Edit { declarations: declare("night: compact"), removals: ["phone", "dark"] }
+  expect report(themes(), changes) == Report {
+    removed: ["dark", "phone"],
+    orders: [reordered("night", "night dark compact base", "night compact base")],
+    suppliers: [resupplied("night", "color", "dark base", "base")],
+  }
+}
+
+test "a key can be left with no suppliers" {
+  changes = Edit { declarations: declare("a: b / k; b") }
+  expect "{report(Hierarchy.of(declare("a / k; b: a")), changes)}" == """
+    order of a: from [a] to [a, b]
+    order of b: from [b, a] to [b]
+    suppliers of k for b: from [a] to none
+    """
+}
+
+test "suppliers that only change places are reported, by name and then key" {
+  hierarchy = Hierarchy.of(declare("X / z Z x; Y / Z z; B: X Y; A: B"))
+  expect report(hierarchy, Edit { declarations: declare("B: Y X") }).suppliers == [
+    resupplied("A", "Z", "X Y", "Y X"),
+    resupplied("A", "z", "X Y", "Y X"),
+    resupplied("B", "Z", "X Y", "Y X"),
+    resupplied("B", "z", "X Y", "Y X"),
+  ]
 }
 
 test "an edit that changes no answer has an empty report" {
