@@ -38,7 +38,7 @@ Refusal is Shown {
 
 // The declarations once the edit is made. They're sorted by name, so that the problem which a build
 // meets first doesn't depend on the sequence that they were declared in.
-pub fn edited(current: [Declaration], changes: Edit) -> List<Declaration> fails Refusal {
+pub fn edited(take current: List<Declaration>, changes: Edit) -> List<Declaration> fails Refusal {
   check_names(changes)
   var by_name = Map<Text, Declaration>()
   put_all(edit by_name, current)
@@ -50,7 +50,9 @@ pub fn edited(current: [Declaration], changes: Edit) -> List<Declaration> fails 
     declaration.parents = swap.parents
   }
 
-  by_name.keys().sorted().map(name => by_name[name])
+  var all = by_name.values()
+  all.sort_by(each => each.name[..])
+  all
 }
 
 fn check_names(changes: Edit) fails Refusal {
@@ -60,8 +62,8 @@ fn check_names(changes: Edit) fails Refusal {
   }
 }
 
-fn put_all(edit by_name: Map<Text, Declaration>, declarations: [Declaration]) {
-  for declaration in declarations { by_name[declaration.name] = declaration }
+fn put_all(edit by_name: Map<Text, Declaration>, take declarations: List<Declaration>) {
+  for declaration in take declarations { by_name[declaration.name] = declaration }
 }
 
 fn remove_all(edit by_name: Map<Text, Declaration>, names: [Text]) fails Refusal {

@@ -270,7 +270,9 @@ pub fn Hierarchy.declaration(self, name: Str) -> Declaration fails LookupError {
 
 // Every node's declaration, sorted by name.
 pub fn Hierarchy.declarations(self) -> List<Declaration> {
-  @sorted_names().map(name => @declaration_of(@ids[name]))
+  var all = List.filled_by(@nodes.size, id => @declaration_of(id))
+  all.sort_by(each => each.name[..])
+  all
 }
 
 fn Hierarchy.declaration_of(self, id: Id) -> Declaration {
@@ -279,8 +281,6 @@ fn Hierarchy.declaration_of(self, id: Id) -> Declaration {
   node = @nodes[id]
   Declaration { name: node.name, parents: @names(node.parents), keys: node.keys.keys().sorted() }
 }
-
-fn Hierarchy.sorted_names(self) -> List<Text> { @ids.keys().sorted() }
 
 // Whom to consult for a node: the node itself, and then each of its ancestors.
 pub fn Hierarchy.order(self, name: Str) -> List<Text> fails LookupError {

@@ -16,15 +16,31 @@ pub data OrderChange { node: Text, before: List<Text>, after: List<Text> }
 pub data SupplierChange { node: Text, key: Text, before: List<Text>, after: List<Text> }
 
 fn compare(before: Hierarchy, after: Hierarchy) -> Report {
-  names = after.sorted_names()
-  survivors = names.filter(name => before.has(name))
   rekeyed = find_rekeyed(before, after)
+  affected = after.names_where(node => is_affected(before, after, rekeyed, node))
   Report {
-    added: names.filter(name => not before.has(name)),
-    removed: before.sorted_names().filter(name => not after.has(name)),
-    orders: survivors.filter_map(name => order_change(before, after, name)),
-    suppliers: survivors.flat_map(name => supplier_changes(before, after, rekeyed, name)),
+    added: after.names_where(node => not before.has(node.name)),
+    removed: before.names_where(node => not after.has(node.name)),
+    orders: affected.filter_map(name => order_change(before, after, name)),
+    suppliers: affected.flat_map(name => supplier_changes(before, after, rekeyed, name)),
   }
+}
+
+fn Hierarchy.names_where(self, is_wanted: fn(Node) -> Bool) -> List<Text> {
+  @nodes.filter_map(node => if is_wanted(node) { copy node.name } else { none }).sorted()
+}
+
+// Whether a node of `after` survived with another order, or with other keys somewhere in it. Most
+// nodes didn't, so this copies nothing.
+fn is_affected(before: Hierarchy, after: Hierarchy, rekeyed: Rekeyed, node: Node) -> Bool {
+  old_order = before.nodes[before.ids.get(node.name) else return false].order
+  if old_order.size != node.order.size { return true }
+  for at, id in node.order {
+    name = after.nodes[id].name
+    if name != before.nodes[old_order[at]].name or rekeyed.has(name) { return true }
+  }
+
+  false
 }
 
 fn order_change(before: Hierarchy, after: Hierarchy, node: Str) -> OrderChange? {
@@ -40,8 +56,7 @@ type Rekeyed = Map<Text, Set<Text>>
 fn find_rekeyed(before: Hierarchy, after: Hierarchy) -> Rekeyed {
   var rekeyed = Rekeyed()
   for node in after.nodes {
-    if not before.has(node.name) { continue }
-    old_keys = before.keys_of(node.name)
+    old_keys = before.nodes[before.ids.get(node.name) else continue].keys
     keys = old_keys.difference(node.keys).union(node.keys.difference(old_keys))
     if not keys.is_empty() { rekeyed[node.name] = keys }
   }
@@ -82,7 +97,8 @@ fn keys_in_doubt(
   old_order: [Text],
   new_order: [Text],
 ) -> Set<Text> {
-  (head, tail) = shared_ends(old_order, new_order)
+  head = old_order.common_prefix(new_order).size
+  tail = old_order[head..].common_suffix(new_order[head..]).size
   var keys = Set<Text>()
   for name in old_order[head..old_order.size - tail] { keys.add_all(before.keys_of(name)) }
   for name in new_order[head..new_order.size - tail] { keys.add_all(after.keys_of(name)) }
@@ -91,15 +107,6 @@ fn keys_in_doubt(
   }
 
   keys
-}
-
-// How many names the lists share at the start, and then how many of the rest at the end.
-fn shared_ends(a: [Text], b: [Text]) -> (Int, Int) {
-  size = min(a.size, b.size)
-  var head = 0, tail = 0
-  while head < size and a[head] == b[head] { head += 1 }
-  while head + tail < size and a[a.size - 1 - tail] == b[b.size - 1 - tail] { tail += 1 }
-  (head, tail)
 }
 
 // The suppliers of these keys, found in one pass, since both the order and the keys may be long.
@@ -112,7 +119,8 @@ fn Hierarchy.suppliers_by_key(self, order: [Text], keys: Set<Text>) -> Map<Text,
   suppliers
 }
 
-// This only goes through the smaller set.
+// This only goes through the smaller set. So does `Set.intersection`, but that isn't proved not to
+// panic.
 fn shared_keys(a: Set<Text>, b: Set<Text>) -> Set<Text> {
   if a.size <= b.size { a.filter(key => b.has(key)) } else { b.filter(key => a.has(key)) }
 }
