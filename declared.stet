@@ -18,6 +18,12 @@ pub spec fn have_different_names(declarations: [Declaration]) -> Bool {
   }
 }
 
+pub spec fn is_sorted_by_name(declarations: [Declaration]) -> Bool {
+  every j in 0..declarations.size {
+    every i in 0..j { declarations[i].name < declarations[j].name }
+  }
+}
+
 // The parents in a name's first declaration. A name that isn't declared has none.
 pub spec fn parents_of(declarations: [Declaration], name: Str) -> [Text] {
   at = declarations.find_where(declaration => declaration.name == name) else return []

@@ -11,7 +11,7 @@ import ./conflict { is_declared_in, is_explained }
 import ./cycles { depth_first, is_cycle }
 import ./declared {
   a_bad_parent_leaves_no_order, a_cycle_has_no_order, extend_in_a_cycle, has_order,
-  have_different_names, is_declared, order_is_as_declared, order_of, parents_of,
+  have_different_names, is_declared, is_sorted_by_name, order_is_as_declared, order_of, parents_of,
 }
 import ./edits { edited }
 import ./merge { keeps_all }
@@ -19,7 +19,7 @@ import ./node {
   Id, Node, ancestry, has_no_repeated_ids, is_sound, linearize, lists_to_merge, names_of,
   order_is_stored, parent_lists, stays_sound,
 }
-import ./ordering { are_below, has_no_repeats, has_twice, keeps, renamed }
+import ./ordering { are_below, has_no_repeats, has_twice, is_ascending, keeps, renamed }
 
 pub type Conflict = conflict.Conflict
 pub type Edit = edits.Edit
@@ -265,11 +265,21 @@ pub fn Hierarchy.parents(self, name: Str) -> List<Text> fails LookupError {
 
 // A node's declaration as it now stands, with its keys sorted, once each.
 pub fn Hierarchy.declaration(self, name: Str) -> Declaration fails LookupError {
+  claim terminates
+  claim succeeds == @has(name)
+  claim if succeeds {
+    result.name == name and @follows(result) and is_ascending(result.keys)
+  }
+
   @declaration_of(@id_of(name))
 }
 
 // Every node's declaration, sorted by name.
 pub fn Hierarchy.declarations(self) -> List<Declaration> {
+  claim terminates
+  claim @has_just(result) and is_sorted_by_name(result)
+  claim every declaration in result { is_ascending(declaration.keys) }
+
   var all = List.filled_by(@nodes.size, id => @declaration_of(id))
   all.sort_by(each => each.name[..])
   all
@@ -277,6 +287,7 @@ pub fn Hierarchy.declarations(self) -> List<Declaration> {
 
 fn Hierarchy.declaration_of(self, id: Id) -> Declaration {
   proved require 0 <= id < @nodes.size
+  claim result.name == @nodes[id].name and @follows(result) and is_ascending(result.keys)
 
   node = @nodes[id]
   Declaration { name: node.name, parents: @names(node.parents), keys: node.keys.keys().sorted() }
@@ -401,6 +412,12 @@ pub spec fn Hierarchy.follows(self, declaration: Declaration) -> Bool {
   node.parents.size == declaration.parents.size
     and (every at, name in declaration.parents { @ids.get(name) == node.parents[at] })
     and every key: Text { node.keys.has(key) == declaration.keys.has(key) }
+}
+
+// The hierarchy has these nodes, and no others.
+pub spec fn Hierarchy.has_just(self, declarations: [Declaration]) -> Bool {
+  (every declaration in declarations { @follows(declaration) })
+    and every name: Text { @ids.has(name) == is_declared(declarations, name) }
 }
 
 // The name is new, the parents are known and different, and some order keeps both their sequence

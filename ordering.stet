@@ -21,6 +21,13 @@ pub spec fn has_no_repeats<T: Exact>(order: [T]) -> Bool {
   }
 }
 
+// The texts are sorted byte for byte, and none is repeated.
+pub spec fn is_ascending(texts: [Text]) -> Bool {
+  every j in 0..texts.size {
+    every i in 0..j { texts[i] < texts[j] }
+  }
+}
+
 pub spec fn are_neighbors<T: Exact>(list: [T], first: T, second: T) -> Bool {
   any at in 1..list.size { list[at - 1] == first and list[at] == second }
 }

@@ -33,6 +33,8 @@ fn Hierarchy.names_where(self, is_wanted: fn(Node) -> Bool) -> List<Text> {
 // Whether a node of `after` survived with another order, or with other keys somewhere in it. Most
 // nodes didn't, so this copies nothing.
 fn is_affected(before: Hierarchy, after: Hierarchy, rekeyed: Rekeyed, node: Node) -> Bool {
+  proved require are_below(node.order, after.nodes.size)
+
   old_order = before.nodes[before.ids.get(node.name) else return false].order
   if old_order.size != node.order.size { return true }
   for at, id in node.order {
@@ -97,6 +99,8 @@ fn keys_in_doubt(
   old_order: [Text],
   new_order: [Text],
 ) -> Set<Text> {
+  proved require before.has_all(old_order), after.has_all(new_order)
+
   head = old_order.common_prefix(new_order).size
   tail = old_order[head..].common_suffix(new_order[head..]).size
   var keys = Set<Text>()
@@ -111,6 +115,8 @@ fn keys_in_doubt(
 
 // The suppliers of these keys, found in one pass, since both the order and the keys may be long.
 fn Hierarchy.suppliers_by_key(self, order: [Text], keys: Set<Text>) -> Map<Text, List<Text>> {
+  proved require @has_all(order)
+
   var suppliers = Map<Text, List<Text>>()
   for name in order {
     for key in shared_keys(@keys_of(name), keys) { suppliers.get_or_insert(key, []).push(name) }
@@ -162,4 +168,10 @@ SupplierChange is Shown {
 
 fn listed(names: [Text]) -> Text {
   if names.is_empty() { "none" } else { "[{names.join(", ")}]" }
+}
+
+// The claims about reports are written in these terms.
+
+spec fn Hierarchy.has_all(self, names: [Text]) -> Bool {
+  every name in names { @ids.has(name) }
 }

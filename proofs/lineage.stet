@@ -79,6 +79,63 @@ pub proof fn orders_are_as_declared(hierarchy: Hierarchy, declarations: [Declara
   order_is_as_declared(declarations, names_of(nodes), parent_lists(nodes), hierarchy.ids[name])
 }
 
+// Whatever edits and additions led to a hierarchy, `Hierarchy.of` accepts what it reads back. By
+// the next lemma, that build gives the same answers.
+pub proof fn can_be_built_afresh(hierarchy: Hierarchy) {
+  claim all_have_orders(hierarchy.declarations())
+
+  has_the_declared_orders(hierarchy, hierarchy.declarations())
+}
+
+pub proof fn same_declarations_answer_alike(
+  a: Hierarchy,
+  b: Hierarchy,
+  declarations: [Declaration],
+  name: Str,
+  key: Str,
+  after: Str,
+) {
+  require a.has_just(declarations), b.has_just(declarations), have_different_names(declarations)
+  claim a.has(name) == b.has(name)
+  claim if a.has(name) {
+    a.parents(name) == b.parents(name)
+      and a.order(name) == b.order(name)
+      and a.supplier(name, key) == b.supplier(name, key)
+  }
+
+  claim if a.has(name) and a.order(name).has(after) {
+    a.next(name, after) == b.next(name, after)
+      and a.next_supplier(name, key, after) == b.next_supplier(name, key, after)
+  }
+
+  has_the_declared_orders(a, declarations)
+  has_the_declared_orders(b, declarations)
+  prove every each: Text { a.has_key(each, key) == b.has_key(each, key) }
+  if declarations.first_where(each => each.name == name) is some(declaration) {
+    parents_are_as_declared(a, declaration)
+    parents_are_as_declared(b, declaration)
+    prove a.order(name) == b.order(name)
+    prove a.supplier(name, key) == b.supplier(name, key)
+    if a.order(name).find(after) is some(at) {
+      prove a.next(name, after) == b.next(name, after)
+      prove a.is_first_supplier(a.next_supplier(name, key, after), a.order(name)[at + 1..], key)
+      prove b.is_first_supplier(b.next_supplier(name, key, after), a.order(name)[at + 1..], key)
+      prove a.next_supplier(name, key, after) == b.next_supplier(name, key, after)
+    }
+  }
+}
+
+proof fn has_the_declared_orders(hierarchy: Hierarchy, declarations: [Declaration]) {
+  require hierarchy.has_just(declarations), have_different_names(declarations)
+  claim every declaration in declarations {
+    has_order(declarations, declaration.name)
+      and hierarchy.order(declaration.name) == order_of(declarations, declaration.name)
+  } by {
+    prove is_declared_in(declarations, hierarchy.nodes)
+    orders_are_as_declared(hierarchy, declarations, declaration.name)
+  }
+}
+
 proof fn nodes_are_declared(hierarchy: Hierarchy, declarations: [Declaration], added: [Int]) {
   require have_different_names(declarations), hierarchy.nodes.size == added.size
   require every id, at in added {
