@@ -13,7 +13,7 @@ import ./declared {
   a_bad_parent_leaves_no_order, a_cycle_has_no_order, extend_in_a_cycle, has_order,
   have_different_names, is_declared, is_sorted_by_name, order_is_as_declared, order_of, parents_of,
 }
-import ./edits { edited }
+import ./edits { can_be_made, declaration_in, declared_after, edited, is_edited, is_first_fault }
 import ./merge { keeps_all }
 import ./node {
   Id, Node, ancestry, has_no_repeated_ids, is_sound, linearize, lists_to_merge, names_of,
@@ -237,6 +237,12 @@ fn find_parents(ids: Map<Text, Id>, declaration: Declaration) -> List<Id> fails 
 
 // Makes an edit, and reports what it changed. A refusal changes nothing.
 pub fn Hierarchy.apply(edit self, changes: Edit) -> ignorable Report fails Refusal {
+  spec current = (old self).declarations()
+
+  claim terminates
+  claim if succeeds { @is_outcome(current, changes) } else { identical(self, old self) }
+  claim if fails refusal { is_first_fault(current, changes, refusal) }
+
   after = @rebuilt(changes)
   report = compare(self, after)
   self = after
@@ -245,10 +251,16 @@ pub fn Hierarchy.apply(edit self, changes: Edit) -> ignorable Report fails Refus
 
 // The report or refusal that `apply` would give.
 pub fn Hierarchy.preview(self, changes: Edit) -> Report fails Refusal {
+  claim terminates
+  claim if fails refusal { is_first_fault(@declarations(), changes, refusal) }
+
   compare(self, @rebuilt(changes))
 }
 
 fn Hierarchy.rebuilt(self, changes: Edit) -> Hierarchy fails Refusal {
+  claim if succeeds { result.is_outcome(@declarations(), changes) }
+  claim if fails refusal { is_first_fault(@declarations(), changes, refusal) }
+
   declarations = edited(@declarations(), changes)
   Hierarchy.of(declarations) catch problem { fail :problem(problem) }
 }
@@ -418,6 +430,16 @@ pub spec fn Hierarchy.follows(self, declaration: Declaration) -> Bool {
 pub spec fn Hierarchy.has_just(self, declarations: [Declaration]) -> Bool {
   (every declaration in declarations { @follows(declaration) })
     and every name: Text { @ids.has(name) == is_declared(declarations, name) }
+}
+
+// The edit could be made to the declarations, and the hierarchy has just the nodes that it leaves.
+pub spec fn Hierarchy.is_outcome(self, current: [Declaration], changes: Edit) -> Bool {
+  can_be_made(current, changes) and every name: Text {
+    match declared_after(current, changes, changes.swaps, name) {
+      some(declaration) => @follows(declaration)
+      none => not @ids.has(name)
+    }
+  }
 }
 
 // The name is new, the parents are known and different, and some order keeps both their sequence

@@ -1,0 +1,75 @@
+part of edits
+
+// If an edit is refused for a conflict, and repeated with one of its swaps appended, then that swap
+// fits, and the conflict's node has an order.
+pub proof fn a_suggested_swap_works(
+  current: [Declaration],
+  changes: Edit,
+  conflict: Conflict,
+  swap: Swap,
+  retry: Edit,
+) {
+  require is_first_fault(current, changes, :problem(:conflict(conflict))), conflict.swaps.has(swap)
+  require retry.declarations == changes.declarations,
+    retry.removals == changes.removals,
+    retry.swaps == changes.swaps + [swap]
+  claim can_be_made(current, retry)
+  claim every again: List<Declaration> {
+    if is_edited(current, retry, again) { has_order(again, conflict.node) }
+  }
+
+  prove every all: List<Declaration> {
+    if is_edited(current, changes, all) and is_real(all, :conflict(conflict)) {
+      can_be_made(current, retry) and every again: List<Declaration> {
+        if is_edited(current, retry, again) { has_order(again, conflict.node) }
+      }
+    }
+  } by {
+    prove resolves(all, conflict.node, swap)
+    one_more_swap(current, changes, all, swap, retry)
+    prove every again: List<Declaration> {
+      if is_edited(current, retry, again) { has_order(again, conflict.node) }
+    } by {
+      there_is_one_outcome(current, retry, again, with_swap(all, swap))
+    }
+  }
+}
+
+proof fn one_more_swap(
+  current: [Declaration],
+  changes: Edit,
+  all: [Declaration],
+  swap: Swap,
+  retry: Edit,
+) {
+  require can_be_made(current, changes),
+    is_edited(current, changes, all),
+    is_swap_of(swap, parents_of(all, swap.node))
+  require retry.declarations == changes.declarations,
+    retry.removals == changes.removals,
+    retry.swaps == changes.swaps + [swap]
+  claim can_be_made(current, retry) and is_edited(current, retry, with_swap(all, swap))
+
+  prove every at in 0..=changes.swaps.size { retry.swaps[..at] == changes.swaps[..at] }
+  prove declaration_in(all, swap.node) is some(declaration)
+    and is_swap_of(swap, declaration.parents)
+  prove first_swaps_fit(current, retry, retry.swaps.size)
+  prove is_sorted_by_name(with_swap(all, swap))
+}
+
+// So where a claim says that some list is the edit's outcome, there's only the one that it can
+// mean.
+pub proof fn there_is_one_outcome(
+  current: [Declaration],
+  changes: Edit,
+  a: [Declaration],
+  b: [Declaration],
+) {
+  require is_edited(current, changes, a), is_edited(current, changes, b)
+  claim a == b
+
+  prove every each in a { declaration_in(a, each.name) == each and b.has(each) }
+  prove every each in b { declaration_in(b, each.name) == each and a.has(each) }
+
+  same_members_sorted(a, b, (x, y) => x.name < y.name)
+}
