@@ -5,7 +5,7 @@ pub module
 // A mistake in the declarations has to come back as a Problem, and never as a crash.
 must not panic
 
-part report, proofs/lineage
+part report, proofs/lineage, proofs/report
 
 import ./conflict { is_declared_in, is_explained }
 import ./cycles { depth_first, is_cycle }
@@ -241,6 +241,9 @@ pub fn Hierarchy.apply(edit self, changes: Edit) -> ignorable Report fails Refus
 
   claim terminates
   claim if succeeds { @is_outcome(current, changes) } else { identical(self, old self) }
+  claim if succeeds { is_report_on(old self, self, result) }
+  claim if (old self).preview(changes) returns previewed { succeeds and result == previewed }
+  claim if (old self).preview(changes) fails previewed { fails refusal and refusal == previewed }
   claim if fails refusal { is_first_fault(current, changes, refusal) }
 
   after = @rebuilt(changes)
@@ -252,6 +255,12 @@ pub fn Hierarchy.apply(edit self, changes: Edit) -> ignorable Report fails Refus
 // The report or refusal that `apply` would give.
 pub fn Hierarchy.preview(self, changes: Edit) -> Report fails Refusal {
   claim terminates
+  claim if succeeds {
+    any after: Hierarchy {
+      after.is_outcome(@declarations(), changes) and is_report_on(self, after, result)
+    }
+  }
+
   claim if fails refusal { is_first_fault(@declarations(), changes, refusal) }
 
   compare(self, @rebuilt(changes))

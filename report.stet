@@ -16,24 +16,62 @@ pub data OrderChange { node: Text, before: List<Text>, after: List<Text> }
 pub data SupplierChange { node: Text, key: Text, before: List<Text>, after: List<Text> }
 
 fn compare(before: Hierarchy, after: Hierarchy) -> Report {
+  claim is_report_on(before, after, result)
+
   rekeyed = find_rekeyed(before, after)
-  affected = after.names_where(node => is_affected(before, after, rekeyed, node))
+  affected = find_affected(before, after, rekeyed)
+  proof the_rest_are_unchanged(before, after, rekeyed, affected)
+  var orders = List<OrderChange>(), suppliers = List<SupplierChange>()
+  for done, name in affected {
+    invariant are_order_changes(before, after, affected[..done], orders)
+    invariant are_supplier_changes(before, after, affected[..done], suppliers)
+
+    prove every earlier in affected[..done] { earlier < name }
+    prove affected[..done + 1] == affected[..done] + [name]
+    prove every change in orders { change.node < name }
+    if order_change(before, after, name) is some(change) { orders.push(change) }
+    changes = supplier_changes(before, after, rekeyed, name)
+    proof one_more_node(before, after, affected[..done], suppliers, name, changes)
+    suppliers.append(changes)
+  }
+
   Report {
-    added: after.names_where(node => not before.has(node.name)),
-    removed: before.names_where(node => not after.has(node.name)),
-    orders: affected.filter_map(name => order_change(before, after, name)),
-    suppliers: affected.flat_map(name => supplier_changes(before, after, rekeyed, name)),
+    added: after.names_not_in(before),
+    removed: before.names_not_in(after),
+    orders,
+    suppliers,
   }
 }
 
-fn Hierarchy.names_where(self, is_wanted: fn(Node) -> Bool) -> List<Text> {
-  @nodes.filter_map(node => if is_wanted(node) { copy node.name } else { none }).sorted()
+fn Hierarchy.names_not_in(self, other: Hierarchy) -> List<Text> {
+  claim are_only_in(self, other, result)
+
+  @ids.filter((name, _) => not other.has(name)).keys().sorted()
+}
+
+fn find_affected(before: Hierarchy, after: Hierarchy, rekeyed: Rekeyed) -> List<Text> {
+  claim is_ascending(result)
+  claim every name: Text { result.has(name) == may_differ(before, after, rekeyed, name) }
+
+  var names = List<Text>()
+  for done, node in after.nodes {
+    invariant has_no_repeats(names)
+    invariant every name: Text {
+      names.has(name) == (may_differ(before, after, rekeyed, name) and after.ids[name] < done)
+    }
+
+    if is_affected(before, after, rekeyed, node) { names.push(node.name) }
+  }
+
+  names.sort()
+  names
 }
 
 // Whether a node of `after` survived with another order, or with other keys somewhere in it. Most
 // nodes didn't, so this copies nothing.
 fn is_affected(before: Hierarchy, after: Hierarchy, rekeyed: Rekeyed, node: Node) -> Bool {
-  proved require are_below(node.order, after.nodes.size)
+  proved require after.ids.get(node.name) is some(id) and identical(after.nodes[id], node)
+  claim result == may_differ(before, after, rekeyed, node.name)
 
   old_order = before.nodes[before.ids.get(node.name) else return false].order
   if old_order.size != node.order.size { return true }
@@ -47,6 +85,9 @@ fn is_affected(before: Hierarchy, after: Hierarchy, rekeyed: Rekeyed, node: Node
 
 fn order_change(before: Hierarchy, after: Hierarchy, node: Str) -> OrderChange? {
   proved require before.has(node), after.has(node)
+  claim every change: OrderChange {
+    (result == change) == (change.node == node and is_order_change(before, after, change))
+  }
 
   change = OrderChange { node, before: before.known_order(node), after: after.known_order(node) }
   if change.before == change.after { none } else { change }
@@ -56,8 +97,12 @@ fn order_change(before: Hierarchy, after: Hierarchy, node: Str) -> OrderChange? 
 type Rekeyed = Map<Text, Set<Text>>
 
 fn find_rekeyed(before: Hierarchy, after: Hierarchy) -> Rekeyed {
+  claim covers_key_changes(before, after, result)
+
   var rekeyed = Rekeyed()
-  for node in after.nodes {
+  for done, node in after.nodes {
+    invariant every id in 0..done { covers_node(before, after, rekeyed, after.nodes[id].name) }
+
     old_keys = before.nodes[before.ids.get(node.name) else continue].keys
     keys = old_keys.difference(node.keys).union(node.keys.difference(old_keys))
     if not keys.is_empty() { rekeyed[node.name] = keys }
@@ -72,7 +117,8 @@ fn supplier_changes(
   rekeyed: Rekeyed,
   node: Str,
 ) -> List<SupplierChange> {
-  proved require before.has(node), after.has(node)
+  proved require before.has(node), after.has(node), covers_key_changes(before, after, rekeyed)
+  claim are_supplier_changes(before, after, [node], result)
 
   old_order = before.known_order(node)
   new_order = after.known_order(node)
@@ -87,6 +133,18 @@ fn supplier_changes(
     after: new_suppliers.get(key) else [],
   })
 
+  prove every change in changes {
+    change.node == node
+      and change.before == before.suppliers_in(old_order, change.key)
+      and change.after == after.suppliers_in(new_order, change.key)
+  }
+
+  prove every key in keys {
+    any change in changes { change.key == key }
+  }
+
+  prove are_sorted_by_key(changes)
+  proof real_changes_remain(before, after, node, keys, changes)
   changes.filter(change => change.before != change.after)
 }
 
@@ -99,35 +157,95 @@ fn keys_in_doubt(
   old_order: [Text],
   new_order: [Text],
 ) -> Set<Text> {
-  proved require before.has_all(old_order), after.has_all(new_order)
+  proved require before.has_all(old_order),
+    after.has_all(new_order),
+    covers_key_changes(before, after, rekeyed)
+  claim every key: Text {
+    result.has(key) or before.suppliers_in(old_order, key) == after.suppliers_in(new_order, key)
+  }
 
   head = old_order.common_prefix(new_order).size
   tail = old_order[head..].common_suffix(new_order[head..]).size
   var keys = Set<Text>()
-  for name in old_order[head..old_order.size - tail] { keys.add_all(before.keys_of(name)) }
-  for name in new_order[head..new_order.size - tail] { keys.add_all(after.keys_of(name)) }
-  for name in new_order {
+  before.add_keys(old_order[head..old_order.size - tail], edit keys)
+  after.add_keys(new_order[head..new_order.size - tail], edit keys)
+  spec moved = keys
+  for done, name in new_order {
+    invariant every key in moved { keys.has(key) }
+    invariant every key: Text {
+      every each in new_order[..done] {
+        if is_rekeyed(rekeyed, each, key) { keys.has(key) }
+      }
+    }
+
     if rekeyed.get(name) is some(changed) { keys.add_all(changed) }
+  }
+
+  prove every key: Text {
+    if not keys.has(key) {
+      before.suppliers_in(old_order, key) == after.suppliers_in(new_order, key)
+    }
+  } by {
+    only_shared_ends_supply(before, after, old_order, new_order, head, tail, key)
   }
 
   keys
 }
 
+fn Hierarchy.add_keys(self, names: [Text], edit keys: Set<Text>) {
+  proved require @has_all(names)
+  claim every key: Text {
+    keys.has(key) == ((old keys).has(key) or any name in names { @has_key(name, key) })
+  }
+
+  for done, name in names {
+    invariant every key: Text {
+      keys.has(key) == ((old keys).has(key) or any each in names[..done] { @has_key(each, key) })
+    }
+
+    keys.add_all(@keys_of(name))
+  }
+}
+
 // The suppliers of these keys, found in one pass, since both the order and the keys may be long.
 fn Hierarchy.suppliers_by_key(self, order: [Text], keys: Set<Text>) -> Map<Text, List<Text>> {
   proved require @has_all(order)
+  claim every key in keys { (result.get(key) else []) == @suppliers_in(order, key) }
 
   var suppliers = Map<Text, List<Text>>()
-  for name in order {
-    for key in shared_keys(@keys_of(name), keys) { suppliers.get_or_insert(key, []).push(name) }
+  for done, name in order {
+    invariant every key in keys {
+      (suppliers.get(key) else []) == @suppliers_in(order[..done], key)
+    }
+
+    add_supplier(edit suppliers, name, shared_keys(@keys_of(name), keys))
   }
 
   suppliers
 }
 
+fn add_supplier(edit suppliers: Map<Text, List<Text>>, name: Text, keys: Set<Text>) {
+  claim every key: Text {
+    (suppliers.get(key) else [])
+      == ((old suppliers).get(key) else []) + if keys.has(key) { [name] } else { [] }
+  }
+
+  for each in keys {
+    invariant every key: Text {
+      (suppliers.get(key) else [])
+        == ((old suppliers).get(key) else [])
+          + if keys.has(key) and not _rest.has(key) { [name] } else { [] }
+    }
+
+    suppliers.get_or_insert(each, []).push(name)
+  }
+}
+
 // This only goes through the smaller set. So does `Set.intersection`, but that isn't proved not to
 // panic.
 fn shared_keys(a: Set<Text>, b: Set<Text>) -> Set<Text> {
+  claim every key: Text { result.has(key) == (a.has(key) and b.has(key)) }
+
   if a.size <= b.size { a.filter(key => b.has(key)) } else { b.filter(key => a.has(key)) }
 }
 
@@ -139,6 +257,7 @@ fn Hierarchy.keys_of(self, name: Str) -> read Set<Text> {
 
 fn Hierarchy.known_order(self, name: Str) -> List<Text> {
   proved require @has(name)
+  claim result == @stored_order(name) and @has_all(result)
 
   @names(@nodes[@ids[name]].order)
 }
@@ -174,4 +293,65 @@ fn listed(names: [Text]) -> Text {
 
 spec fn Hierarchy.has_all(self, names: [Text]) -> Bool {
   every name in names { @ids.has(name) }
+}
+
+// The report has every change between the two hierarchies and nothing else, sorted and once each.
+pub spec fn is_report_on(before: Hierarchy, after: Hierarchy, report: Report) -> Bool {
+  are_only_in(after, before, report.added)
+    and are_only_in(before, after, report.removed)
+    and are_sorted_by_node(report.orders)
+    and (every change: OrderChange {
+      report.orders.has(change) == is_order_change(before, after, change)
+    })
+    and are_sorted_by_key(report.suppliers)
+    and every change: SupplierChange {
+      report.suppliers.has(change) == is_supplier_change(before, after, change)
+    }
+}
+
+spec fn are_only_in(hierarchy: Hierarchy, other: Hierarchy, names: [Text]) -> Bool {
+  is_ascending(names) and every name: Text {
+    names.has(name) == (hierarchy.ids.has(name) and not other.ids.has(name))
+  }
+}
+
+spec fn is_order_change(before: Hierarchy, after: Hierarchy, change: OrderChange) -> Bool {
+  before.ids.has(change.node)
+    and after.ids.has(change.node)
+    and change.before == before.stored_order(change.node)
+    and change.after == after.stored_order(change.node)
+    and change.before != change.after
+}
+
+spec fn is_supplier_change(before: Hierarchy, after: Hierarchy, change: SupplierChange) -> Bool {
+  before.ids.has(change.node)
+    and after.ids.has(change.node)
+    and change.before == before.suppliers_in(before.stored_order(change.node), change.key)
+    and change.after == after.suppliers_in(after.stored_order(change.node), change.key)
+    and change.before != change.after
+}
+
+// What `order` answers.
+spec fn Hierarchy.stored_order(self, name: Str) -> [Text] {
+  id = @ids.get(name) else return []
+  renamed(names_of(@nodes), @nodes[id].order)
+}
+
+spec fn Hierarchy.suppliers_in(self, order: [Text], key: Str) -> [Text] {
+  order.filter(name => @has_key(name, key))
+}
+
+spec fn are_sorted_by_node(changes: [OrderChange]) -> Bool {
+  every j in 0..changes.size {
+    every i in 0..j { changes[i].node < changes[j].node }
+  }
+}
+
+spec fn are_sorted_by_key(changes: [SupplierChange]) -> Bool {
+  every j in 0..changes.size {
+    every i in 0..j {
+      changes[i].node < changes[j].node
+        or (changes[i].node == changes[j].node and changes[i].key < changes[j].key)
+    }
+  }
 }
