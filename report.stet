@@ -1,4 +1,7 @@
 // The report on what an edit changed.
+//
+// The preconditions here read `ids` and don't call `has`. If they did, an importer couldn't prove
+// its `must not panic`.
 part of lineage
 
 // Each list is sorted by name, and then by key. Only a node that's there both before and after can
@@ -84,7 +87,7 @@ fn is_affected(before: Hierarchy, after: Hierarchy, rekeyed: Rekeyed, node: Node
 }
 
 fn order_change(before: Hierarchy, after: Hierarchy, node: Str) -> OrderChange? {
-  proved require before.has(node), after.has(node)
+  proved require before.ids.has(node), after.ids.has(node)
   claim every change: OrderChange {
     (result == change) == (change.node == node and is_order_change(before, after, change))
   }
@@ -117,7 +120,9 @@ fn supplier_changes(
   rekeyed: Rekeyed,
   node: Str,
 ) -> List<SupplierChange> {
-  proved require before.has(node), after.has(node), covers_key_changes(before, after, rekeyed)
+  proved require before.ids.has(node),
+    after.ids.has(node),
+    covers_key_changes(before, after, rekeyed)
   claim are_supplier_changes(before, after, [node], result)
 
   old_order = before.known_order(node)
@@ -250,13 +255,13 @@ fn shared_keys(a: Set<Text>, b: Set<Text>) -> Set<Text> {
 }
 
 fn Hierarchy.keys_of(self, name: Str) -> read Set<Text> {
-  proved require @has(name)
+  proved require @ids.has(name)
 
   @nodes[@ids[name]].keys
 }
 
 fn Hierarchy.known_order(self, name: Str) -> List<Text> {
-  proved require @has(name)
+  proved require @ids.has(name)
   claim result == @stored_order(name) and @has_all(result)
 
   @names(@nodes[@ids[name]].order)
