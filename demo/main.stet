@@ -1,6 +1,6 @@
 // A program that uses the package. It looks up a theme's settings, and then adds a theme whose
 // parents disagree and mends it with a suggested swap.
-import lineage { Declaration, Hierarchy }
+import lineage { Declaration, Edit, Hierarchy }
 
 fn declare_themes() -> List<Declaration> {
   [
@@ -24,21 +24,20 @@ fn print_suppliers(themes: Hierarchy, name: Str, key: Str) {
 }
 
 fn main() {
-  var declarations = declare_themes()
-  var themes = Hierarchy.of(declarations)
+  var themes = Hierarchy.of(declare_themes())
   Console.print("night consults {themes.order("night").join(", ")}")
   for key in ["color", "font", "margin"] { print_suppliers(themes, "night", key) }
 
-  declarations.push(Declaration { name: "bedside", parents: ["night", "phone"] })
-  themes = Hierarchy.of(declarations) catch :conflict(conflict) {
-    Console.print("{conflict}")
-    swap = conflict.swaps.first() else fail conflict
-    for edit declaration in declarations {
-      if declaration.name == swap.node { declaration.parents = swap.parents }
-    }
-
-    Hierarchy.of(declarations)
+  var changes = Edit {
+    declarations: [Declaration { name: "bedside", parents: ["night", "phone"] }],
   }
 
+  report = themes.apply(changes) catch :problem(:conflict(conflict)) {
+    Console.print("{conflict}")
+    changes.swaps.push(conflict.swaps.first() else fail conflict)
+    themes.apply(changes)
+  }
+
+  Console.print("{report}")
   Console.print("bedside consults {themes.order("bedside").join(", ")}")
 }

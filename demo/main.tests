@@ -15,6 +15,9 @@ test "the demo looks up keys, and mends its conflict" {
     Any one of these swaps resolves it:
       in phone, list dark before compact
       in night, list compact before dark
+    added bedside
+    order of phone: from [phone, compact, dark, base] to [phone, dark, compact, base]
+    suppliers of color for phone: from [compact, dark, base] to [dark, compact, base]
     bedside consults bedside, night, phone, dark, compact, base
 
     """
