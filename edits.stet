@@ -126,8 +126,6 @@ fn remove_all(edit by_name: ByName, names: [Text]) fails Refusal {
       by_name.get(each) == if names[..done].has(each) { none } else { (old by_name).get(each) }
     }
 
-    invariant every each in names[..done] { (old by_name).has(each) }
-
     if by_name.swap_remove(name) is none { fail :unknown_removal(name) }
   }
 }
@@ -140,7 +138,6 @@ fn fits(swap: Swap, parents: [Text]) -> Bool {
     if parents[at] == swap.first and parents[at + 1] == swap.second {
       var exchanged = copy parents
       exchanged.swap(at, at + 1)
-      prove exchanged == swapped(parents, at)
       if exchanged == swap.parents { return true }
     }
   }
@@ -154,11 +151,7 @@ fn sorted_values(by_name: ByName) -> List<Declaration> {
   claim every name: Text { declaration_in(result, name) == by_name.get(name) }
 
   var all = by_name.values()
-  prove have_different_names(all)
   all.sort_by(each => each.name[..])
-  prove have_different_names(all)
-  prove every each in all { by_name.get(each.name) == each }
-  prove every _, each in by_name { all.has(each) }
   all
 }
 

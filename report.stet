@@ -27,11 +27,10 @@ fn compare(before: Hierarchy, after: Hierarchy) -> Report {
   var orders = List<OrderChange>(), suppliers = List<SupplierChange>()
   for done, name in affected {
     invariant are_order_changes(before, after, affected[..done], orders)
+
+    // The names are sorted, so each node's changes belong at the end.
     invariant are_supplier_changes(before, after, affected[..done], suppliers)
 
-    prove every earlier in affected[..done] { earlier < name }
-    prove affected[..done + 1] == affected[..done] + [name]
-    prove every change in orders { change.node < name }
     if order_change(before, after, name) is some(change) { orders.push(change) }
     changes = supplier_changes(before, after, rekeyed, name)
     proof one_more_node(before, after, affected[..done], suppliers, name, changes)

@@ -25,7 +25,6 @@ pub proof fn a_suggested_swap_works(
       }
     }
   } by {
-    prove resolves(all, conflict.node, swap)
     one_more_swap(current, changes, all, swap, retry)
     prove every again: List<Declaration> {
       if is_edited(current, retry, again) { has_order(again, conflict.node) }

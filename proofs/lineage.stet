@@ -115,12 +115,9 @@ pub proof fn same_declarations_answer_alike(
     parents_are_as_declared(a, declaration)
     parents_are_as_declared(b, declaration)
     prove a.order(name) == b.order(name)
-    prove a.supplier(name, key) == b.supplier(name, key)
     if a.order(name).find(after) is some(at) {
-      prove a.next(name, after) == b.next(name, after)
       prove a.is_first_supplier(a.next_supplier(name, key, after), a.order(name)[at + 1..], key)
       prove b.is_first_supplier(b.next_supplier(name, key, after), a.order(name)[at + 1..], key)
-      prove a.next_supplier(name, key, after) == b.next_supplier(name, key, after)
     }
   }
 }

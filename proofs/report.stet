@@ -69,7 +69,6 @@ proof fn the_rest_are_unchanged(
   } by {
     if not affected.has(change.node) {
       order = after.stored_order(change.node)
-      prove before.has_all(order) and after.has_all(order)
       same_suppliers(before, after, order, change.key)
     }
   }
@@ -78,8 +77,6 @@ proof fn the_rest_are_unchanged(
 proof fn same_suppliers(before: Hierarchy, after: Hierarchy, names: [Text], key: Str) {
   require every name in names { before.has_key(name, key) == after.has_key(name, key) }
   claim before.suppliers_in(names, key) == after.suppliers_in(names, key)
-
-  filter_same(names, name => before.has_key(name, key), name => after.has_key(name, key))
 }
 
 // A key has the same suppliers if none of them is where the orders differ, or gained or lost it.
@@ -101,7 +98,7 @@ proof fn only_shared_ends_supply(
   claim before.suppliers_in(a, key) == after.suppliers_in(b, key)
 
   skip_middle(before, a, head, a.size - tail, key)
-  skip_middle(after, b, head, b.size - tail, key)
+  skip_middle(after, b, head, b.size - tail, key)  // Now only the two ends are left in each.
   same_suppliers(before, after, b[..head], key)
   same_suppliers(before, after, b[b.size - tail..], key)
 }
@@ -111,16 +108,6 @@ proof fn skip_middle(hierarchy: Hierarchy, order: [Text], start: Int, end: Int, 
   require every name in order[start..end] { not hierarchy.has_key(name, key) }
   claim hierarchy.suppliers_in(order, key)
     == hierarchy.suppliers_in(order[..start], key) + hierarchy.suppliers_in(order[end..], key)
-
-  prove order == order[..start] + order[start..end] + order[end..]
-
-  filter_none(order[start..end], name => hierarchy.has_key(name, key))
-  filter_join(order[..start], order[start..end], name => hierarchy.has_key(name, key))
-  filter_join(
-    order[..start] + order[start..end],
-    order[end..],
-    name => hierarchy.has_key(name, key),
-  )
 }
 
 proof fn one_more_node(
@@ -135,10 +122,6 @@ proof fn one_more_node(
     are_supplier_changes(before, after, [name], more)
   require every earlier in names { earlier < name }
   claim are_supplier_changes(before, after, names + [name], changes + more)
-
-  prove every change in changes { change.node < name }
-  prove every change in more { change.node == name }
-  prove are_sorted_by_key(changes + more)
 }
 
 proof fn real_changes_remain(
@@ -174,15 +157,10 @@ proof fn real_changes_remain(
   )
 
   real = changes.filter(change => change.before != change.after)
-  prove are_sorted_by_key(real)
-  prove every change in real {
-    change.node == node and is_supplier_change(before, after, change)
-  }
 
   prove every change: SupplierChange {
     if change.node == node and is_supplier_change(before, after, change) { real.has(change) }
   } by {
     prove keys.has(change.key)
-    prove changes.has(change)
   }
 }
