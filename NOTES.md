@@ -23,13 +23,8 @@ None.
 - A node that lists itself as a parent is a cycle.
 - A conflict shows one chain, even if there are several. It passes no node twice, but needn't be the shortest.
 - The refused node's own swaps are listed first, and any node's come before those of its ancestors.
-- Swaps are tried in the refused node and in its ancestors. One that breaks another node is still listed, and isn't marked, since a preview shows that.
 - A refusal has no time limit, so that no working swap is left out.
-- An edit adds or replaces declarations, removes names, and then makes its swaps in turn. Only the end result is judged, and removal never spreads to children.
-- An edit is refused for a name that it has twice, then for removing an undeclared name, then for a swap that doesn't fit or has no node, and then for whatever a fresh build would be.
-- That fresh build has the edited declarations sorted by name, which settles the choice among problems of one kind. Among an edit's own mistakes of one kind, the first in its lists is reported.
-- A swap fits only if `first` is right before `second`, and exchanging them gives exactly its list. One that's written by hand with those two the other way round is refused.
-- An edit's report has the names added and removed, and each surviving node's changed order and suppliers, sorted by name and then key. A preview gives the same report or refusal.
-- A report prints one line for each entry, so an empty one prints nothing. An edit that changes a node's parents but no order or suppliers has an empty report.
+- An edit is judged by a build of the edited declarations sorted by name, which settles the choice among problems of one kind. Among an edit's own mistakes of one kind, the first that's met in its lists is reported.
+- A swap fits only if `first` is right before `second`. One that's written by hand with those two the other way round is refused.
+- An empty report prints nothing. An edit that changes a node's parents, but no order or suppliers, has an empty report.
 - An edit may cost a rebuild, but its report mustn't cost every node times every key when few nodes are affected.
-- Declarations are read back sorted by name, with their parents as declared, and their keys sorted, once each.

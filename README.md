@@ -1,5 +1,5 @@
 # lineage
-A Stet package for themes, templates, profiles and anything else that extends several parents. It flattens the parents into one lookup order for each node by C3 merging, as Python does for classes, and says which ancestor supplies a key. If there's no such order, it shows the declarations that clash, and the swaps that would fix them.
+A Stet package for themes, templates, profiles and anything else that extends several parents. It flattens the parents into one lookup order for each node by C3 merging, as Python does for classes, and says which ancestor supplies a key. If there's no such order, it shows the declarations that clash, and the swaps that would fix them. You can edit a hierarchy, and it reports which answers changed.
 
 Add it to your program with `stet add PATH/TO/THIS/FOLDER local/lineage`, and then:
 
@@ -42,13 +42,15 @@ demo/main.stet goes on to make one of those swaps. Build it with `stet build dem
 |-|-|
 | `Hierarchy.of(declarations)` | Builds a hierarchy from declarations in any order. It stops at the first problem. |
 | `Hierarchy.new()`, `add(declaration)` | Build one a node at a time, parents first. A refusal changes nothing, so you can carry on. |
+| `apply(changes)`, `preview(changes)` | Make an `Edit` and report what it changed, or just report. See Editing. |
 | `has(name)`, `parents(name)` | Say what was declared. |
+| `declaration(name)`, `declarations()` | Read back one declaration, or all of them sorted by name. Parents are as declared, and keys are sorted, once each. |
 | `order(name)` | Lists the node and then its ancestors, in lookup order. |
 | `supplier(name, key)` | Returns the first in that order to have the key, which may be the node itself. |
 | `next(name, after)` | Returns the one that follows `after` in that order. |
 | `next_supplier(name, key, after)` | Returns the first beyond `after` to have the key, as "super" would. |
 
-The last three return none if there's nobody. A name that isn't declared, or an `after` that isn't in the order, fails with a `LookupError`. The values behind the keys stay with you. If your keys change, leave `keys` out and search `order(name)` yourself.
+The last three return none if there's nobody. A name that isn't declared, or an `after` that isn't in the order, fails with a `LookupError`. The values behind the keys stay with you. If your keys change, redeclare the node in an edit.
 
 Building fails with a `Problem`, which is `:duplicate_node`, `:unknown_parent`, `:duplicate_parent`, `:cycle` or `:conflict`. Each prints as a message.
 
@@ -60,7 +62,57 @@ Each `Link` of the chain says that `before` has to precede `after`, and the last
 - `:listed`: it lists both as parents, in that order.
 - `:merged(first, second)`: it reaches them through these two parents, and no parent has both, so the parents' sequence made them neighbors in its own order. These only appear if the other two kinds don't explain the conflict.
 
-Each `Swap` exchanges the neighbors `first` and `second` among the parents of its `node`, which is the refused node or one of its ancestors. Its `parents` is the new list. All the swaps that work by themselves are listed, and there may be none. A swap in an ancestor can also reorder that ancestor's other descendants, or give them a conflict, so build the hierarchy again once you've made it.
+Each `Swap` exchanges the neighbors `first` and `second` among the parents of its `node`, which is the refused node or one of its ancestors. Its `parents` is the new list. All the swaps that work by themselves are listed, and there may be none. A swap in an ancestor can also reorder that ancestor's other descendants, or give them a conflict, and it isn't marked if so. Preview an edit with the swap to find out.
+
+## Editing
+With `Edit` imported too, and the themes above:
+```stet
+compact = Declaration { name: "compact", parents: ["base"], keys: ["color", "margin"] }
+Console.print("{themes.apply(Edit { declarations: [compact] })}")
+
+// This gives phone a conflict, so it's repeated with the swap that's suggested.
+var changes = Edit {
+  declarations: [Declaration { name: "dark", parents: ["compact"], keys: ["color"] }],
+  removals: ["night"],
+}
+
+report = themes.apply(changes) catch :problem(:conflict(conflict)) {
+  changes.swaps.push(conflict.swaps.first() else fail conflict)
+  themes.apply(changes)
+}
+
+Console.print("\n{report}")
+```
+It prints:
+```text
+suppliers of color for compact: from [base] to [compact, base]
+suppliers of color for night: from [dark, base] to [dark, compact, base]
+suppliers of color for phone: from [dark, base] to [compact, dark, base]
+
+removed night
+order of dark: from [dark, base] to [dark, compact, base]
+order of phone: from [phone, compact, dark, base] to [phone, dark, compact, base]
+suppliers of color for dark: from [dark, base] to [dark, compact, base]
+suppliers of margin for dark: from [base] to [compact, base]
+suppliers of color for phone: from [compact, dark, base] to [dark, compact, base]
+```
+An `Edit` has three lists, any of which may be left out:
+- `declarations`, in any sequence. A new name is added. An existing one has its parents and keys replaced, and its children go on extending it.
+- `removals`, which are names. Removal never spreads to children, or rewrites their parents.
+- `swaps`, as a conflict gave them. They're made last, one after another, and the node keeps its keys. A swap fits only if exchanging its two neighbors, in the node's parents as they then stand, gives exactly its list.
+
+Only the end result is judged. A refused edit changes nothing, and fails with a `Refusal`, which prints as a message. These are checked in sequence:
+1. `:named_twice`: a name appears twice among the declarations and removals together.
+2. `:unknown_removal`: a name to remove isn't declared.
+3. `:swap_without_node` or `:unfit_swap`, for each swap in turn.
+4. `:problem`, with the `Problem` that `Hierarchy.of` gives for the edited declarations. A conflict may be in a descendant that the edit never mentions.
+
+An accepted edit returns a `Report`, which prints one line for each entry. Its lists are sorted by name and then key, byte for byte:
+- `added` and `removed` are names.
+- `orders` has an `OrderChange { node, before, after }` for each surviving node whose order changed. A surviving node is one that's there both before and after.
+- `suppliers` has a `SupplierChange { node, key, before, after }` for each surviving node and key whose suppliers changed. Those are all the nodes in its order that have the key, and there may be none.
+
+`preview` gives the same report or refusal as `apply`, and changes nothing.
 
 ## What's proved
 For every hierarchy that can be built:
@@ -69,6 +121,7 @@ For every hierarchy that can be built:
 - It never reverses two nodes of a parent's order.
 - It's the order that C3 gives: always the first head that's in no list's tail. It depends only on the declarations, and not on their sequence.
 - `supplier`, `next` and `next_supplier` answer as the table says, and fail only for a wrong name.
+- What's read back is just the hierarchy's nodes, with their parents and keys, sorted as the table says. `Hierarchy.of` accepts it, and that gives the same parents, orders and suppliers.
 
 For building one:
 - `add` accepts a declaration exactly when the name is new, the parents are known and different, and some order could keep the rules above. It adds just that node, leaves earlier ones alone, and a refusal changes nothing.
@@ -80,22 +133,30 @@ For every conflict:
 - The links form a loop that passes no node twice, so no order could keep them all.
 - Each swap exchanges two neighboring parents, and once it's made, the refused node has an order. Every swap that would do so is listed.
 
-No call panics, and that includes printing a problem. Building and lookups always end. So a program with `must not panic` or `must terminate` can use the package, which slow/strict_caller.sh checks.
+For every edit:
+- If it's accepted, the hierarchy has just the nodes, parents and keys that were last declared or swapped. If it's refused, nothing changes.
+- It's accepted only if it passes the first three checks. A refusal is true of the edit, which passed the checks before that one. Its `Problem` is real in the edited declarations, and so a conflict's chain and swaps are as described above.
+- If it's repeated with one of its conflict's swaps appended, that swap fits, and the conflict's node has an order.
+- The report has every added and removed name, changed order and changed list of suppliers, sorted and once each, and nothing else.
+- A preview gives the same report or refusal.
+
+No call panics, and that includes printing a problem, a refusal or a report. Building, editing, reading back and lookups always end. So a program with `must not panic` or `must terminate` can use the package, which slow/strict_caller.sh checks.
 
 ### Where the proofs stop
 - It isn't proved how much time and memory a call takes.
-- A swap is only proved to help the refused node and its ancestors. Building everything again may still meet another conflict.
+- A swap is only proved to help the refused node and its ancestors. An edit that makes it may still be refused for another node's conflict.
 - The proofs rely on Stet's standard library, some of which is assumed and not proved.
 
-The claims are written in the terms at the end of lineage.stet and conflict.stet, and in declared.stet, which defines an order from names alone.
+The claims are written in the terms at the end of lineage.stet, conflict.stet, edits.stet and report.stet, and in declared.stet, which defines an order from names alone.
 
 ## What's only tested
 These are tested by examples, and against a plain C3 on random hierarchies:
-- Which kind of `Problem` is reported when there are several.
+- Which kind of `Problem` is reported when there are several, and that an edit gets the same one as a fresh build.
+- Which name an edit is refused for, when several are repeated or can't be removed.
 - That a `:merged` link appears only if the other two kinds don't explain the conflict.
 - That the swaps are listed once each, with a node's before its ancestors'.
 
-The wording of the messages, which `LookupError` a wrong name gets, and that a run of `:listed` links is joined into one are tested by examples. Which loop is shown, when there are several, is tested against Stet's package `graph`.
+The wording of the messages and reports, which `LookupError` a wrong name gets, and that a run of `:listed` links is joined into one are tested by examples. Which loop is shown, when there are several, is tested against Stet's package `graph`.
 
 ## Size
 Every node's order is stored, so memory grows with the sum of their lengths. These times are from test/large.stet, with an argument of 5:
@@ -110,3 +171,16 @@ Every node's order is stored, so memory grows with the sum of their lengths. The
 | A conflict whose chain has 1,500 `:listed` links, above 3,000 ancestors | 26 s |
 
 **Refusing a node with hundreds of ancestors can be slow.** Each swap that might help is tried, and a trial can cost as much as building all of those ancestors again. At a fifth of those sizes, each of the three conflicts takes under 0.3 s. If your declarations come from strangers, build them inside `tasks.isolated`, with a limit on CPU time and memory.
+
+**An edit or a preview builds the whole hierarchy again,** and holds both for a moment, so put changes that belong together in one edit. These times are from test/large_edits.stet. Each profile inherits 1,000 keys, and the last three rows have an argument of 5:
+
+| Hierarchy | Edit | Lines in the report | Build time | Edit time |
+|-|-|-|-|-|
+| 100,000 profiles | One gets a new key | 1 | 0.08 s | 0.12 s |
+| The same | Their base gets a new key | 100,003 | 0.05 s | 0.26 s |
+| The same | They all get a new ancestor | 100,001 | 0.06 s | 0.25 s |
+| 500,000 profiles | One gets a new key | 1 | 0.4 s | 0.8 s |
+| One node with 25,000 parents, each with a key | Its parents are reversed | 1 | 1.2 s | 1.0 s |
+| One line of descent, 10,000 deep | The last loses its key | 1 | 1.8 s | 2.6 s |
+
+For each node, the report only looks at the keys that it or an ancestor gained or lost, and at the keys of the nodes from the first to the last place where its two orders differ. So moving an ancestor that has many keys, in the orders of many nodes, does cost those nodes times those keys.
