@@ -15,6 +15,8 @@ None.
 9. A mistake in my declarations never crashes my program, or sends it into an endless loop.
 10. After any edits and additions, I read back just what I last declared or swapped, and every answer, a node's parents included, is what a fresh build of that gives. A refused edit changes nothing.
 11. An edit's report misses no changed order or suppliers, and lists nothing that stayed the same.
+12. An edit that's accepted with mending leaves the same hierarchy, and gives the same report, as the plain edit with the returned swaps appended.
+13. An edit that's refused with mending changes nothing.
 
 ## Other rules that a user would notice
 - Names and keys are any text, even empty, and are compared byte for byte.
@@ -28,3 +30,7 @@ None.
 - A swap fits only if `first` is right before `second`. One that's written by hand with those two the other way round is refused.
 - An empty report prints nothing. An edit that changes a node's parents, but no order or suppliers, has an empty report.
 - An edit may cost a rebuild, but its report mustn't cost every node times every key when few nodes are affected.
+- Mending appends the first swap of each conflict, and no other. It gives up, with the refusal of the edit as I gave it, when a conflict has no swaps, or when the swaps would go round in circles forever (rule 9). There's no limit on the number of tries.
+- Mending may undo one of my own swaps, or one that it made earlier. Every swap that it made is returned, even if a later one undid it.
+- A mended edit prints its swaps without an indent. With no swaps and an empty report, it prints nothing.
+- Each try of a mended edit may cost what a plain edit does.
