@@ -5,7 +5,7 @@ pub module
 // A mistake in the declarations has to come back as a Problem, and never as a crash.
 must not panic
 
-part report, proofs/lineage, proofs/report
+part mending, report, proofs/lineage, proofs/report
 
 import ./conflict { is_declared_in, is_explained }
 import ./cycles { depth_first, is_cycle }

@@ -1,6 +1,6 @@
 // What an edit does to a hierarchy, and when it's refused.
-import lineage { Conflict, Edit, Hierarchy, Refusal, Swap }
-import ./samples { declare, themes, words }
+import lineage { Conflict, Edit, Hierarchy, Refusal }
+import ./samples { declare, swap_in, themes }
 
 // The refusal of an edit, which has to match its preview and leave the hierarchy as it was.
 fn refusal(hierarchy: Hierarchy, changes: Edit) -> Refusal {
@@ -21,10 +21,6 @@ fn refusal(hierarchy: Hierarchy, changes: Edit) -> Refusal {
 fn conflict(hierarchy: Hierarchy, changes: Edit) -> Conflict {
   :problem(:conflict(found)) = refusal(hierarchy, changes) else panic("it isn't a conflict")
   found
-}
-
-fn swap_in(node: Str, first: Str, second: Str, parents: Str) -> Swap {
-  Swap { node, first, second, parents: words(parents) }
 }
 
 test "a redeclared node has its parents and keys replaced, and keeps its children" {

@@ -1,5 +1,5 @@
 // Ways to write down or generate declarations.
-import lineage { Conflict, Declaration, Hierarchy }
+import lineage { Conflict, Declaration, Hierarchy, Swap }
 import random
 import ./model
 
@@ -13,6 +13,10 @@ pub fn declare(text: Str) -> List<Declaration> {
 }
 
 pub fn words(text: Str) -> List<Text> { text.words().map(word => Text(word)) }
+
+pub fn swap_in(node: Str, first: Str, second: Str, parents: Str) -> Swap {
+  Swap { node, first, second, parents: words(parents) }
+}
 
 pub fn themes() -> Hierarchy {
   Hierarchy.of(

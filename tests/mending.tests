@@ -1,0 +1,141 @@
+// Edits that make the suggested swaps for the caller.
+import lineage { Conflict, Edit, Hierarchy, Mended, OrderChange, Refusal, Report, SupplierChange }
+import ./samples { declare, swap_in, themes, words }
+
+// Makes an edit that has to match its preview, and the plain edit with the swaps appended.
+fn mend(edit hierarchy: Hierarchy, changes: Edit) -> Mended {
+  var plain = copy hierarchy
+  previewed = hierarchy.preview_with_mending(changes)
+  mended = hierarchy.apply_with_mending(changes)
+  expect mended == previewed
+  expect plain.apply(Edit { ..changes, swaps: changes.swaps + mended.swaps }) == mended.report
+  expect hierarchy == plain
+  mended
+}
+
+// The refusal of an edit, which has to be the same with mending, and then change nothing.
+fn refusal(hierarchy: Hierarchy, changes: Edit) -> Refusal {
+  _ = hierarchy.preview(changes) catch plain {
+    var edited = copy hierarchy
+    expect edited.preview_with_mending(changes) fails previewed and previewed == plain
+    expect edited.apply_with_mending(changes) fails refused and refused == plain
+    expect edited == hierarchy
+    return plain
+  }
+
+  panic("it was accepted without mending")
+}
+
+fn conflict(hierarchy: Hierarchy, changes: Edit) -> Conflict {
+  :problem(:conflict(found)) = refusal(hierarchy, changes) else panic("it isn't a conflict")
+  found
+}
+
+fn reordered(before: Str, after: Str) -> OrderChange {
+  OrderChange { node: words(before)[0], before: words(before), after: words(after) }
+}
+
+test "an edit with no conflict needs no swaps" {
+  var hierarchy = themes()
+  expect mend(edit hierarchy, Edit { declarations: declare("print: compact") })
+    == Mended { swaps: [], report: Report { added: ["print"] } }
+}
+
+test "the first of a conflict's swaps is made" {
+  var hierarchy = themes()
+  changes = Edit { declarations: declare("bedside: night phone") }
+  _ = hierarchy.preview_with_mending(changes)
+  expect hierarchy.parents("phone") == ["compact", "dark"]
+
+  mended = mend(edit hierarchy, changes)
+  expect mended.swaps == [swap_in("phone", "compact", "dark", "dark compact")]
+  expect mended.report == Report {
+    added: ["bedside"],
+    orders: [reordered("phone compact dark base", "phone dark compact base")],
+  }
+}
+
+test "each theme that needs a swap gets one, and the caller's own aren't returned" {
+  var hierarchy = themes()
+  hierarchy.add(declare("tablet: compact dark")[0])
+  swaps = ["phone", "tablet"].map(name => swap_in(name, "compact", "dark", "dark compact"))
+  own = each(0, 1, 2)
+  changes = Edit { declarations: declare("dark: compact / color"), swaps: swaps[..own] }
+  mended = mend(edit hierarchy, changes)
+  expect mended.swaps == swaps[own..]
+  expect mended.report == Report {
+    orders: [
+      reordered("dark base", "dark compact base"),
+      reordered("phone compact dark base", "phone dark compact base"),
+      reordered("tablet compact dark base", "tablet dark compact base"),
+    ],
+    suppliers: [
+      SupplierChange { node: "dark", key: "margin", before: ["base"], after: ["compact", "base"] },
+    ],
+  }
+}
+
+test "a conflict that a swap causes is mended too" {
+  var hierarchy = Hierarchy.of(declare("X; Y; A: X Y; B: Y X; D: B Y X"))
+  mended = mend(edit hierarchy, Edit { declarations: declare("C: A B") })
+  expect mended.swaps == [swap_in("B", "Y", "X", "X Y"), swap_in("D", "Y", "X", "B X Y")]
+  expect mended.report == Report {
+    added: ["C"],
+    orders: [reordered("B Y X", "B X Y"), reordered("D B Y X", "D B X Y")],
+  }
+
+  expect hierarchy.parents("D") == ["B", "X", "Y"]
+}
+
+test "a conflict with no swaps is refused" {
+  found = conflict(themes(), Edit { declarations: declare("site: base dark compact") })
+  expect found.node == "site" and found.swaps.is_empty()
+}
+
+test "the refusal is that of the first try" {
+  declarations = declare("bedside: night phone; site: base dark compact")
+  found = conflict(themes(), Edit { declarations })
+  expect found.node == "bedside" and found.swaps.map(each => each.node) == ["phone", "night"]
+}
+
+test "any other refusal is left as it is" {
+  expect refusal(themes(), Edit { removals: ["dark"] })
+    == :problem(:unknown_parent("night", "dark"))
+  expect refusal(themes(), Edit { removals: ["ghost"] }) == :unknown_removal("ghost")
+
+  stale = swap_in("phone", "dark", "compact", "compact dark")
+  changes = Edit { declarations: declare("bedside: night phone"), swaps: [stale] }
+  expect refusal(themes(), changes) == :unfit_swap(stale)
+}
+
+test "swaps that go in a circle are given up, though another swap would work" {
+  // C and D each swap E's parents, and so undo each other's work.
+  hierarchy = Hierarchy.of(declare("X; Y; A: Y X; B: X Y; E: X Y; D: E B"))
+  declarations = declare("C: E A")
+  found = conflict(hierarchy, Edit { declarations })
+  expect found.node == "C" and found.swaps.map(each => each.node) == ["E", "A"]
+  _ = hierarchy.preview(Edit { declarations, swaps: found.swaps[1..] })
+}
+
+test "a circle needn't start at the first swap, or stay in one node" {
+  // The swaps are in D, and then in E, A, E and A, over and over.
+  declarations = declare("X; Y; A: E X Y; B: D E X Y; C: E F Y X; D: Y X; E: X Y; F: Y X")
+  expect conflict(Hierarchy.new(), Edit { declarations }).node == "B"
+}
+
+test "a swap that's undone later is no circle, if another node has changed" {
+  var hierarchy = Hierarchy.of(declare("X; Y; A: X Y; B: Y X"))
+  expect mend(edit hierarchy, Edit { declarations: declare("C: B X Y; D: A B") }).swaps == [
+    swap_in("C", "X", "Y", "B Y X"),
+    swap_in("B", "Y", "X", "X Y"),
+    swap_in("C", "Y", "X", "B X Y"),
+  ]
+}
+
+test "it's no circle to undo the caller's own swap" {
+  var hierarchy = Hierarchy.of(declare("X; Y; A: X Y; B: A X Y"))
+  there = swap_in("B", "X", "Y", "A Y X")
+  back = swap_in("B", "Y", "X", "A X Y")
+  expect mend(edit hierarchy, Edit { swaps: [there, back, there] })
+    == Mended { swaps: [back], report: Report {} }
+}
