@@ -4,6 +4,16 @@ part of lineage
 // The swaps that were made for the caller, in sequence, and what the edit changed with their help.
 pub data Mended { swaps: List<Swap>, report: Report }
 
+// One line for each swap, and then the report's lines.
+Mended is Shown {
+  fn text(self) -> Text {
+    var lines = @swaps.map(swap => "{swap}")
+    report = "{@report}"
+    if not report.is_empty() { lines.push(report) }
+    lines.join("\n")
+  }
+}
+
 // Makes an edit, appending the first swap of each conflict until it's accepted. If that never
 // happens, it fails as `apply` would, and changes nothing.
 pub fn Hierarchy.apply_with_mending(edit self, changes: Edit) -> ignorable Mended fails Refusal {

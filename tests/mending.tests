@@ -139,3 +139,28 @@ test "it's no circle to undo the caller's own swap" {
   expect mend(edit hierarchy, Edit { swaps: [there, back, there] })
     == Mended { swaps: [back], report: Report {} }
 }
+
+fn printed(declarations: Str) -> Text {
+  "{themes().preview_with_mending(Edit { declarations: declare(declarations) })}"
+}
+
+test "each swap has a line, and the report's lines follow" {
+  expect printed("bedside: night phone") == """
+    in phone, list dark before compact
+    added bedside
+    order of phone: from [phone, compact, dark, base] to [phone, dark, compact, base]
+    """
+
+  expect printed("a: base dark; b: base compact") == """
+    in a, list dark before base
+    in b, list compact before base
+    added a
+    added b
+    """
+}
+
+test "there's no blank line where there are no swaps, or the report is empty" {
+  expect printed("print: compact") == "added print"
+  expect printed("night: dark base compact") == "in night, list compact before base"
+  expect printed("night: dark compact") == ""
+}
