@@ -1,0 +1,90 @@
+// Random histories of edits with mending, compared with a caller who makes the swaps by hand.
+import lineage { Declaration, Edit, Hierarchy, Mended, Refusal, Swap }
+import random { Rng }
+import ./model
+import ./samples { conflict_in, declare }
+
+// A node only extends those that come before it here. Builds go by name, which is another sequence.
+const names: List<Text> = ["X", "Y", "Z", "d", "a", "g", "c", "h", "b", "f", "e"]
+
+// The nodes mostly disagree about the sequence of X, Y and Z, which swaps can often mend.
+fn random_edit(edit rng: Rng, current: [Declaration]) -> Edit {
+  var changes = Edit {}
+  for at in 3..names.size {
+    if rng.below(4) > 0 { continue }
+    known = current + changes.declarations
+    var parents = names[3..at].reversed().filter(name => known.any(each => each.name == name))
+    while parents.size > 2 { parents.remove(rng.below(parents.size)) }
+    var roots = copy names[..if rng.below(4) == 0 { 3 } else { 2 }]
+    rng.shuffle(edit roots)
+    if rng.below(3) == 0 { parents.clear() }
+    if parents.is_empty() or rng.below(2) == 0 { parents.append(roots) }
+    changes.declarations.push(Declaration { name: names[at], parents, keys: ["k"] })
+  }
+
+  if rng.below(8) == 0 { changes.removals.push(names[rng.below(names.size)]) }
+  swaps = (current + changes.declarations).flat_map(each => model.swaps_in(each))
+  while rng.below(5) == 0 and rng.choice(swaps) is some(swap) { changes.swaps.push(swap) }
+  changes
+}
+
+type Ending = accepted | bad_edit | no_swaps | circle
+
+// Appends the first swap of each conflict, and remembers every list of declarations that it tried.
+fn by_hand(current: [Declaration], changes: Edit) -> (Ending, List<Swap>) {
+  var made = List<Swap>(), tried = List<List<Declaration>>()
+  loop {
+    all = model.edited(current, Edit { ..changes, swaps: changes.swaps + made }) catch _ {
+      return (:bad_edit, made)
+    }
+
+    fault = model.first_fault(all) else return (:accepted, made)
+    if fault != :conflict { return (:bad_edit, made) }
+    if tried.has(all) { return (:circle, made) }
+    tried.push(all)
+    conflict = conflict_in(all) else panic("a fresh build missed the conflict")
+    made.push(conflict.swaps.first() else return (:no_swaps, made))
+  }
+}
+
+fn plain_refusal(hierarchy: Hierarchy, changes: Edit) -> Refusal {
+  _ = hierarchy.preview(changes) catch refusal { return refusal }
+  panic("it was accepted without mending")
+}
+
+// Returns how each edit ended, and its number of swaps.
+fn check_history(seed: u64) -> List<(Ending, Int)> {
+  var rng = random.new(seed), endings = List<(Ending, Int)>()
+  var current = declare("X / k; Y / k; Z")
+  var hierarchy = Hierarchy.of(current)
+  for _ in 0..15 {
+    changes = random_edit(edit rng, current)
+    (ending, swaps) = by_hand(current, changes)
+    endings.push((ending, swaps.size))
+    if ending == :accepted {
+      after = model.edited(current, Edit { ..changes, swaps: changes.swaps + swaps })
+      mended = Mended { swaps, report: model.report(current, after) }
+      expect hierarchy.preview_with_mending(changes) == mended
+      expect hierarchy.apply_with_mending(changes) == mended
+      current = after
+    } else {
+      plain = plain_refusal(hierarchy, changes)
+      expect hierarchy.preview_with_mending(changes) fails previewed and previewed == plain
+      expect hierarchy.apply_with_mending(changes) fails refused and refused == plain
+    }
+
+    expect hierarchy == Hierarchy.of(current)
+  }
+
+  endings
+}
+
+test "mending does what a caller would do by hand" (seed: u64) { _ = check_history(seed) }
+
+test "the histories reach every ending, some of them after many swaps" {
+  endings = List.filled_by(200, seed => u64(seed)).flat_map(seed => check_history(seed))
+  for ending in Ending.all { expect endings.count(each => each.0 == ending) >= 10 }
+  for ending in [Ending.accepted, Ending.no_swaps, Ending.circle] {
+    expect endings.count(each => each.0 == ending and each.1 >= 3) >= 3
+  }
+}
