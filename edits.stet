@@ -2,6 +2,7 @@
 
 part proofs/edits
 
+import ./circles { has_same_items, is_rearrangement }
 import ./conflict { Conflict, Swap, resolves, with_swap }
 import ./declared { has_order, have_different_names, is_declared, is_sorted_by_name, parents_of }
 import ./lineage { Declaration, Problem, is_real }

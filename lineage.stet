@@ -7,13 +7,20 @@ must not panic
 
 part mending, report, proofs/lineage, proofs/report
 
+import ./circles {
+  arrangements, circles_are_unavoidable, go_in_a_circle, has_no_circle, is_rearrangement,
+  one_more_without_a_circle,
+}
 import ./conflict { is_declared_in, is_explained }
 import ./cycles { depth_first, is_cycle }
 import ./declared {
   a_bad_parent_leaves_no_order, a_cycle_has_no_order, extend_in_a_cycle, has_order,
   have_different_names, is_declared, is_sorted_by_name, order_is_as_declared, order_of, parents_of,
 }
-import ./edits { can_be_made, declaration_in, declared_after, edited, is_edited, is_first_fault }
+import ./edits {
+  a_suggested_swap_works, swaps_only_rearrange, can_be_made, declaration_in, declared_after, edited,
+  is_edited, is_first_fault,
+}
 import ./merge { keeps_all }
 import ./node {
   Id, Node, ancestry, has_no_repeated_ids, is_sound, linearize, lists_to_merge, names_of,

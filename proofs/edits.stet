@@ -72,3 +72,26 @@ pub proof fn there_is_one_outcome(
 
   same_members_sorted(a, b, (x, y) => x.name < y.name)
 }
+
+pub proof fn swaps_only_rearrange(current: [Declaration], changes: Edit, count: Int) {
+  require can_be_made(current, changes), 0 <= count <= changes.swaps.size
+  claim every swap in changes.swaps[..count] {
+    is_rearrangement(current + changes.declarations, swap)
+  }
+
+  decreases count
+
+  if count == 0 { return }
+  swaps_only_rearrange(current, changes, count - 1)
+  swap = changes.swaps[count - 1]
+  earlier = changes.swaps[..count - 1]
+  all = current + changes.declarations
+  declaration = declared_after(current, changes, earlier, swap.node) else return
+  prove is_swap_of(swap, declaration.parents)
+  prove has_same_items(declaration.parents, swap.parents) and swap.parents.size > 0
+  prove any each in all {
+    each.name == swap.node and has_same_items(each.parents, declaration.parents)
+  }
+
+  prove is_rearrangement(all, swap)
+}
