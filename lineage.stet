@@ -5,7 +5,7 @@ pub module
 // A mistake in the declarations has to come back as a Problem, and never as a crash.
 must not panic
 
-part mending, report, proofs/lineage, proofs/report
+part mending, report, proofs/lineage, proofs/mending, proofs/report
 
 import ./circles {
   arrangements, circles_are_unavoidable, go_in_a_circle, has_no_circle, is_rearrangement,
@@ -249,6 +249,10 @@ pub fn Hierarchy.apply(edit self, changes: Edit) -> ignorable Report fails Refus
   claim terminates
   claim if succeeds { @is_outcome(current, changes) } else { identical(self, old self) }
   claim if succeeds { is_report_on(old self, self, result) }
+  claim if succeeds {
+    (old self).rebuilt(changes) returns after and identical(self, after)
+  }
+
   claim if (old self).preview(changes) returns previewed { succeeds and result == previewed }
   claim if (old self).preview(changes) fails previewed { fails refusal and refusal == previewed }
   claim if fails refusal { is_first_fault(current, changes, refusal) }
