@@ -9,7 +9,7 @@ import ./lineage { Declaration }
 // try depends on nothing else, so the same tries would follow forever. It's not enough that one
 // swap is undone, since other nodes may have changed in between.
 pub fn go_in_a_circle(swaps: [Swap]) -> Bool {
-  claim result == any at in 0..swaps.size { end_alike(swaps[..at], swaps) }
+  claim result == ends_in_a_circle(swaps)
 
   var latest = Map<Text, List<Text>>()
   for done, swap in swaps {
@@ -38,6 +38,10 @@ pub fn go_in_a_circle(swaps: [Swap]) -> Bool {
 }
 
 // The claims about circles are written in these terms.
+
+pub spec fn ends_in_a_circle(swaps: [Swap]) -> Bool {
+  any at in 0..swaps.size { end_alike(swaps[..at], swaps) }
+}
 
 // The parents that the swaps leave a node with, or none if they don't touch it.
 pub spec fn last_parents(swaps: [Swap], name: Str) -> [Text]? {

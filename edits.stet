@@ -2,7 +2,7 @@
 
 part proofs/edits
 
-import ./circles { has_same_items, is_rearrangement }
+import ./circles { end_alike, has_same_items, is_rearrangement, last_parents }
 import ./conflict { Conflict, Swap, resolves, with_swap }
 import ./declared { has_order, have_different_names, is_declared, is_sorted_by_name, parents_of }
 import ./lineage { Declaration, Problem, is_real }

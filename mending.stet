@@ -29,7 +29,10 @@ pub fn Hierarchy.apply_with_mending(edit self, changes: Edit) -> ignorable Mende
     }
   }
 
-  claim if fails { identical(self, old self) }
+  claim if fails {
+    identical(self, old self) and (old self).cannot_be_mended(changes)
+  }
+
   claim if (old self).preview(changes) returns _ { succeeds and result.swaps.is_empty() }
   claim if (old self).preview(changes) fails plain {
     if fails refusal { refusal == plain }
@@ -68,9 +71,9 @@ fn Hierarchy.rebuilt_with_mending(self, changes: Edit) -> (Hierarchy, List<Swap>
   }
 
   claim if fails refusal { @rebuilt(changes) fails plain and plain == refusal }
+  claim if fails { @cannot_be_mended(changes) }
 
-  spec current = @declarations()
-  spec all = current + changes.declarations
+  spec all = @declarations() + changes.declarations
   own = changes.swaps.size
   var retry = changes, first_refusal: Refusal? = none
   proof circles_are_unavoidable(all, retry.swaps[own..])
@@ -82,26 +85,20 @@ fn Hierarchy.rebuilt_with_mending(self, changes: Edit) -> (Hierarchy, List<Swap>
     }
 
     invariant has_no_circle(retry.swaps[own..])
-    invariant every swap in retry.swaps[own..] { is_rearrangement(all, swap) }
     invariant retry.swaps.size - own < arrangements(all).size
     decreases arrangements(all).size - (retry.swaps.size - own)
 
     spec tried = retry
     after = @rebuilt(retry) catch refusal {
       original = first_refusal else refusal
+      proof a_dead_end_is_final(self, changes, tried)
       retry.swaps.push(first_swap(refusal) else fail original)
+      proof one_more_try(self, changes, tried, retry)
+      proof a_circle_is_final(self, changes, retry)
 
       // The caller's own swaps weren't tried one by one, so it's no circle to undo one of those.
       if go_in_a_circle(retry.swaps[own..]) { fail original }
-      if refusal is :problem(:conflict(found)) {
-        proof a_suggested_swap_works(current, tried, found, found.swaps[0], retry)
-      }
-
-      proof swaps_only_rearrange(current, retry, retry.swaps.size)
-      prove retry.swaps[own..] == tried.swaps[own..] + [retry.swaps[tried.swaps.size]]
-      proof one_more_without_a_circle(tried.swaps[own..], retry.swaps[own..])
-      proof circles_are_unavoidable(all, retry.swaps[own..])
-      proof one_more_try(self, changes, tried, retry)
+      proof a_new_arrangement(self, changes, tried, retry)
       first_refusal = original
       continue
     }
@@ -131,10 +128,19 @@ pub spec fn Hierarchy.is_retry(self, changes: Edit, retry: Edit) -> Bool {
   }
 }
 
+// However long the first swaps were appended, the edit would never be accepted.
+pub spec fn Hierarchy.cannot_be_mended(self, changes: Edit) -> Bool {
+  every retry: Edit {
+    if @is_retry(changes, retry) { not (@rebuilt(retry) returns _) }
+  }
+}
+
 spec fn Hierarchy.suggests(self, changes: Edit, swap: Swap) -> Bool {
-  @rebuilt(changes) fails refusal
-    and refusal is :problem(:conflict(found))
-    and found.swaps.first() == swap
+  if @rebuilt(changes) fails refusal {
+    return refusal is :problem(:conflict(found)) and found.swaps.first() == swap
+  }
+
+  false
 }
 
 // The edit with only its first few swaps.

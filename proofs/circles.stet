@@ -10,7 +10,7 @@ pub spec fn has_no_circle(swaps: [Swap]) -> Bool {
 
 pub proof fn one_more_without_a_circle(swaps: [Swap], longer: [Swap]) {
   require has_no_circle(swaps), swaps.is_prefix_of(longer), longer.size == swaps.size + 1
-  require every at in 0..longer.size { not end_alike(longer[..at], longer) }
+  require not ends_in_a_circle(longer)
   claim has_no_circle(longer)
 
   prove every at in 0..=swaps.size { longer[..at] == swaps[..at] }
@@ -115,4 +115,24 @@ proof fn arrangements_tell_apart(all: [Declaration], a: [Swap], b: [Swap]) {
       prove arrangement(all, b)[at] == (last_parents(b, name) else [])
     }
   }
+}
+
+pub proof fn stay_alike(a: [Swap], b: [Swap], more: [Swap]) {
+  require end_alike(a, b)
+  claim end_alike(more + a, more + b) and end_alike(a + more, b + more)
+
+  prove every name: Text {
+    last_parents(more + a, name) == last_parents(more + b, name)
+      and last_parents(a + more, name) == last_parents(b + more, name)
+  } by {
+    later_swaps_win(more, a, name)
+    later_swaps_win(more, b, name)
+    later_swaps_win(a, more, name)
+    later_swaps_win(b, more, name)
+  }
+}
+
+proof fn later_swaps_win(a: [Swap], b: [Swap], name: Text) {
+  claim last_parents(a + b, name)
+    == if last_parents(b, name) is none { last_parents(a, name) } else { last_parents(b, name) }
 }

@@ -95,3 +95,23 @@ pub proof fn swaps_only_rearrange(current: [Declaration], changes: Edit, count: 
 
   prove is_rearrangement(all, swap)
 }
+
+pub proof fn alike_swaps_edit_alike(
+  current: [Declaration],
+  a: Edit,
+  b: Edit,
+  from_a: [Declaration],
+  from_b: [Declaration],
+) {
+  require a.declarations == b.declarations, a.removals == b.removals, end_alike(a.swaps, b.swaps)
+  require is_edited(current, a, from_a), is_edited(current, b, from_b)
+  claim from_a == from_b
+
+  prove every name: Text {
+    declared_after(current, a, a.swaps, name) == declared_after(current, b, b.swaps, name)
+  } by {
+    prove last_parents(a.swaps, name) == last_parents(b.swaps, name)
+  }
+
+  there_is_one_outcome(current, b, from_a, from_b)
+}
