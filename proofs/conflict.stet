@@ -78,6 +78,7 @@ proof fn fixes_resolve(
   swaps: [Swap],
 ) {
   require is_family(family), is_declared_in(declarations, family), swaps.size == fixes.size
+  require family.size <= 1 << 48
   require every at, exchange in fixes {
     is_fix(family, exchange) and is_swap_for(family, exchange, swaps[at])
   }
@@ -109,6 +110,10 @@ proof fn is_listed(
   swap: Swap,
 ) {
   require is_family(family), is_declared_in(declarations, family), swaps.size == fixes.size
+
+  // A member's position has to fit in an Exchange. Any list that code can hold is this short, but
+  // an importer with `must terminate` doesn't take that for granted.
+  require family.size <= 1 << 48
   require every at, exchange in fixes { is_swap_for(family, exchange, swaps[at]) }
   require every exchange: Exchange {
     if is_fix(family, exchange) { fixes.has(exchange) }

@@ -44,6 +44,12 @@ fn change(edit hierarchy: Hierarchy, changes: Edit) {
   Console.print("{report}")
 }
 
+fn mend(edit hierarchy: Hierarchy, changes: Edit) {
+  Console.print("{hierarchy.preview_with_mending(changes)}")
+  mended = hierarchy.apply_with_mending(changes)
+  Console.print("{mended.swaps.size} {mended.report}")
+}
+
 fn ask(hierarchy: Hierarchy, name: Str, key: Str, after: Str) {
   Console.print("{hierarchy.has(name)} {hierarchy.parents(name)} {hierarchy.order(name)}")
   Console.print("{hierarchy.declaration(name).keys} {hierarchy.declarations().map(each => each.name)}")
@@ -60,6 +66,7 @@ fn main() {
   swaps = words.map(node => Swap { node, first: key, second: after, parents: words })
   changes = Edit { declarations, removals: words[3..], swaps }
   change(edit hierarchy, changes) catch refusal { Console.print("{refusal}") }
+  mend(edit hierarchy, changes) catch refusal { Console.print("{refusal}") }
   ask(hierarchy, name, key, after) catch error { Console.print("{error}") }
 }
 END
