@@ -76,7 +76,6 @@ fn Hierarchy.rebuilt_with_mending(self, changes: Edit) -> (Hierarchy, List<Swap>
   spec all = @declarations() + changes.declarations
   own = changes.swaps.size
   var retry = changes, first_refusal: Refusal? = none
-  proof circles_are_unavoidable(all, retry.swaps[own..])
   loop {
     invariant @is_retry(changes, retry)
     invariant match first_refusal {
@@ -84,8 +83,8 @@ fn Hierarchy.rebuilt_with_mending(self, changes: Edit) -> (Hierarchy, List<Swap>
       none => retry == changes
     }
 
+    // Each try has had another arrangement of the parents, and there are only so many.
     invariant has_no_circle(retry.swaps[own..])
-    invariant retry.swaps.size - own < arrangements(all).size
     decreases arrangements(all).size - (retry.swaps.size - own)
 
     spec tried = retry

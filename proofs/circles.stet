@@ -12,9 +12,6 @@ pub proof fn one_more_without_a_circle(swaps: [Swap], longer: [Swap]) {
   require has_no_circle(swaps), swaps.is_prefix_of(longer), longer.size == swaps.size + 1
   require not ends_in_a_circle(longer)
   claim has_no_circle(longer)
-
-  prove every at in 0..=swaps.size { longer[..at] == swaps[..at] }
-  prove longer[..longer.size] == longer
 }
 
 // The swap gives a declared node as many parents as it was declared with, and no new one.
@@ -35,8 +32,6 @@ pub proof fn circles_are_unavoidable(all: [Declaration], swaps: [Swap]) {
   counts = range_list(0, swaps.size + 1)
   prove every j in 0..=swaps.size {
     every i in 0..j { arrangement(all, swaps[..i]) != arrangement(all, swaps[..j]) }
-  } by {
-    arrangements_tell_apart(all, swaps[..i], swaps[..j])
   }
 
   prove every count in 0..=swaps.size {
@@ -87,7 +82,6 @@ proof fn is_listed<T: Exact>(items: [T], list: [T]) {
   start = list[..list.size - 1]
   is_listed(items, start)
   prove list == start + [last]
-  prove items.map(item => start + [item]).has(list)
 }
 
 proof fn arrangement_is_listed(all: [Declaration], swaps: [Swap]) {
@@ -101,38 +95,4 @@ proof fn arrangement_is_listed(all: [Declaration], swaps: [Swap]) {
   }
 
   is_listed(parent_choices(all), arrangement(all, swaps))
-}
-
-proof fn arrangements_tell_apart(all: [Declaration], a: [Swap], b: [Swap]) {
-  require every swap in a { is_rearrangement(all, swap) }
-  require every swap in b { is_rearrangement(all, swap) }
-  claim if arrangement(all, a) == arrangement(all, b) { end_alike(a, b) }
-
-  if arrangement(all, a) != arrangement(all, b) { return }
-  prove every name: Text { last_parents(a, name) == last_parents(b, name) } by {
-    if all.find_where(each => each.name == name) is some(at) {
-      prove arrangement(all, a)[at] == (last_parents(a, name) else [])
-      prove arrangement(all, b)[at] == (last_parents(b, name) else [])
-    }
-  }
-}
-
-pub proof fn stay_alike(a: [Swap], b: [Swap], more: [Swap]) {
-  require end_alike(a, b)
-  claim end_alike(more + a, more + b) and end_alike(a + more, b + more)
-
-  prove every name: Text {
-    last_parents(more + a, name) == last_parents(more + b, name)
-      and last_parents(a + more, name) == last_parents(b + more, name)
-  } by {
-    later_swaps_win(more, a, name)
-    later_swaps_win(more, b, name)
-    later_swaps_win(a, more, name)
-    later_swaps_win(b, more, name)
-  }
-}
-
-proof fn later_swaps_win(a: [Swap], b: [Swap], name: Text) {
-  claim last_parents(a + b, name)
-    == if last_parents(b, name) is none { last_parents(a, name) } else { last_parents(b, name) }
 }

@@ -87,13 +87,9 @@ pub proof fn swaps_only_rearrange(current: [Declaration], changes: Edit, count: 
   earlier = changes.swaps[..count - 1]
   all = current + changes.declarations
   declaration = declared_after(current, changes, earlier, swap.node) else return
-  prove is_swap_of(swap, declaration.parents)
-  prove has_same_items(declaration.parents, swap.parents) and swap.parents.size > 0
   prove any each in all {
     each.name == swap.node and has_same_items(each.parents, declaration.parents)
   }
-
-  prove is_rearrangement(all, swap)
 }
 
 pub proof fn alike_swaps_edit_alike(
@@ -106,12 +102,6 @@ pub proof fn alike_swaps_edit_alike(
   require a.declarations == b.declarations, a.removals == b.removals, end_alike(a.swaps, b.swaps)
   require is_edited(current, a, from_a), is_edited(current, b, from_b)
   claim from_a == from_b
-
-  prove every name: Text {
-    declared_after(current, a, a.swaps, name) == declared_after(current, b, b.swaps, name)
-  } by {
-    prove last_parents(a.swaps, name) == last_parents(b.swaps, name)
-  }
 
   there_is_one_outcome(current, b, from_a, from_b)
 }

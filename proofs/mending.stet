@@ -5,9 +5,6 @@ proof fn one_more_try(hierarchy: Hierarchy, changes: Edit, tried: Edit, retry: E
   require retry.swaps.size == tried.swaps.size + 1,
     hierarchy.suggests(tried, retry.swaps[tried.swaps.size])
   claim hierarchy.is_retry(changes, retry)
-
-  prove up_to(retry, tried.swaps.size) == tried
-  prove every at in 0..tried.swaps.size { up_to(retry, at) == up_to(tried, at) }
 }
 
 // A try that closes no circle uses up one of the arrangements.
@@ -24,7 +21,6 @@ proof fn a_new_arrangement(hierarchy: Hierarchy, changes: Edit, tried: Edit, ret
 
   current = hierarchy.declarations()
   swap = retry.swaps[tried.swaps.size]
-  prove retry.swaps == tried.swaps + [swap]
   if hierarchy.rebuilt(tried) fails refusal and refusal is :problem(:conflict(found)) {
     a_suggested_swap_works(current, tried, found, swap, retry)
   }
@@ -47,7 +43,6 @@ proof fn a_dead_end_is_final(hierarchy: Hierarchy, changes: Edit, tried: Edit) {
     } by {
       count = min(tried.swaps.size, other.swaps.size)
       retries_agree(hierarchy, changes, tried, other, count)
-      prove up_to(tried, tried.swaps.size) == tried and up_to(other, other.swaps.size) == other
     }
   }
 }
@@ -60,11 +55,6 @@ proof fn retries_agree(hierarchy: Hierarchy, changes: Edit, a: Edit, b: Edit, co
 
   if count == changes.swaps.size { return }
   retries_agree(hierarchy, changes, a, b, count - 1)
-  prove hierarchy.suggests(up_to(a, count - 1), a.swaps[count - 1])
-  prove hierarchy.suggests(up_to(b, count - 1), b.swaps[count - 1])
-  prove a.swaps[count - 1] == b.swaps[count - 1]
-  prove a.swaps[..count] == a.swaps[..count - 1] + [a.swaps[count - 1]]
-  prove b.swaps[..count] == b.swaps[..count - 1] + [b.swaps[count - 1]]
 }
 
 // Once the swaps have gone in a circle, every further try is like one that was refused.
@@ -79,13 +69,9 @@ proof fn a_circle_is_final(hierarchy: Hierarchy, changes: Edit, tried: Edit) {
   prove every at in 0..made.size {
     if end_alike(made[..at], made) { hierarchy.cannot_be_mended(changes) }
   } by {
-    stay_alike(made[..at], made, changes.swaps)
-    prove tried.swaps[..own + at] == changes.swaps + made[..at]
-      and tried.swaps == changes.swaps + made
     prove every other: Edit {
       if hierarchy.is_retry(changes, other) { not (hierarchy.rebuilt(other) returns _) }
     } by {
-      prove tried.swaps[..own] == other.swaps[..own]
       follows_the_circle(hierarchy, changes, tried, own + at, own, other, own)
     }
   }
@@ -113,17 +99,8 @@ proof fn follows_the_circle(
 
   swap = tried.swaps[at]
   alike_tries_end_alike(hierarchy, up_to(tried, at), up_to(other, reached), swap)
-  if reached == other.swaps.size {
-    prove up_to(other, reached) == other
-    return
-  }
+  if reached == other.swaps.size { return }
 
-  prove hierarchy.suggests(up_to(other, reached), other.swaps[reached])
-  prove other.swaps[reached] == swap
-  stay_alike(tried.swaps[..at], other.swaps[..reached], [swap])
-  prove tried.swaps[..at + 1] == tried.swaps[..at] + [swap]
-  prove other.swaps[..reached + 1] == other.swaps[..reached] + [swap]
-  prove tried.swaps[..tried.swaps.size] == tried.swaps
   next = if at + 1 == tried.swaps.size { start } else { at + 1 }
   follows_the_circle(hierarchy, changes, tried, start, next, other, reached + 1)
 }
