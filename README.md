@@ -1,5 +1,5 @@
 # lineage
-A Stet package for themes, templates, profiles and anything else that extends several parents. It flattens the parents into one lookup order for each node by C3 merging, as Python does for classes, and says which ancestor supplies a key. If there's no such order, it shows the declarations that clash, and the swaps that would fix them. You can edit a hierarchy, and it reports which answers changed.
+A Stet package for themes, templates, profiles and anything else that extends several parents. It flattens the parents into one lookup order for each node by C3 merging, as Python does for classes, and says which ancestor supplies a key. If there's no such order, it shows the declarations that clash, and the swaps that would fix them. You can edit a hierarchy, and it reports which answers changed, and can make those swaps for you.
 
 Add it to your program with `stet add PATH/TO/THIS/FOLDER local/lineage`, and then:
 
@@ -43,6 +43,7 @@ demo/main.stet goes on to make one of those swaps. Build it with `stet build dem
 | `Hierarchy.of(declarations)` | Builds a hierarchy from declarations in any order. It stops at the first problem. |
 | `Hierarchy.new()`, `add(declaration)` | Build one a node at a time, parents first. A refusal changes nothing, so you can carry on. |
 | `apply(changes)`, `preview(changes)` | Make an `Edit` and report what it changed, or just report. See Editing. |
+| `apply_with_mending(changes)`, `preview_with_mending(changes)` | Do the same, and make the suggested swaps for you. See Mending. |
 | `has(name)`, `parents(name)` | Say what was declared. |
 | `declaration(name)`, `declarations()` | Read back one declaration, or all of them sorted by name. Parents are as declared, and keys are sorted, once each. |
 | `order(name)` | Lists the node and then its ancestors, in lookup order. |
@@ -114,6 +115,25 @@ An accepted edit returns a `Report`, which prints one line for each entry. Its l
 
 `preview` gives the same report or refusal as `apply`, and changes nothing.
 
+## Mending
+`apply_with_mending` tries an edit as you gave it. While it's refused for a conflict, the first of that conflict's swaps is appended, and it's tried again. With the themes as they were first declared:
+```stet
+bedside = Declaration { name: "bedside", parents: ["night", "phone"] }
+mended = themes.apply_with_mending(Edit { declarations: [bedside] })
+Console.print("{mended}")
+```
+It prints:
+```text
+in phone, list dark before compact
+added bedside
+order of phone: from [phone, compact, dark, base] to [phone, dark, compact, base]
+```
+The answer is a `Mended`. Its `swaps` are those that were made for you, in sequence and without your own, and its `report` compares the hierarchy before the edit with the final one.
+
+Mending gives up at a conflict that has no swaps, or when the swaps go round in a circle, as they do if two nodes keep swapping a shared ancestor's parents back and forth. No other swap is tried, even if one would work. You then get the refusal that `apply` would give, and nothing changes.
+
+`preview_with_mending` gives the same answer or refusal, and changes nothing.
+
 ## What's proved
 For every hierarchy that can be built:
 - A node's order starts with the node, and has its parents in the order that they were declared.
@@ -140,14 +160,19 @@ For every edit:
 - The report has every added and removed name, changed order and changed list of suppliers, sorted and once each, and nothing else.
 - A preview gives the same report or refusal.
 
-No call panics, and that includes printing a problem, a refusal or a report. Building, editing, reading back and lookups always end. So a program with `must not panic` or `must terminate` can use the package, which slow/strict_caller.sh checks.
+For every edit with mending:
+- If it's accepted, it leaves the same hierarchy, and gives the same report, as the plain edit with the returned swaps appended. Each of those is the first swap of the conflict that the edit had until then.
+- It's refused only if appending first swaps would never get it accepted, however long that went on. The refusal is the plain edit's, and nothing changes.
+- A preview gives the same answer or refusal.
+
+No call panics, and that includes printing a problem, a refusal, a report or a mended edit. Building, editing, mending, reading back and lookups always end. So a program with `must not panic` or `must terminate` can use the package, which slow/strict_caller.sh checks.
 
 ### Where the proofs stop
-- It isn't proved how much time and memory a call takes.
+- It isn't proved how much time and memory a call takes, or that mending needs few tries.
 - A swap is only proved to help the refused node and its ancestors. An edit that makes it may still be refused for another node's conflict.
 - The proofs rely on Stet's standard library, some of which is assumed and not proved.
 
-The claims are written in the terms at the end of lineage.stet, conflict.stet, edits.stet and report.stet, and in declared.stet, which defines an order from names alone.
+The claims are written in the terms at the end of lineage.stet, conflict.stet, edits.stet, report.stet and mending.stet, and in declared.stet, which defines an order from names alone.
 
 ## What's only tested
 These are tested by examples, and against a plain C3 on random hierarchies:
@@ -156,7 +181,7 @@ These are tested by examples, and against a plain C3 on random hierarchies:
 - That a `:merged` link appears only if the other two kinds don't explain the conflict.
 - That the swaps are listed once each, with a node's before its ancestors'.
 
-The wording of the messages and reports, which `LookupError` a wrong name gets, and that a run of `:listed` links is joined into one are tested by examples. Which loop is shown, when there are several, is tested against Stet's package `graph`.
+The wording of the messages, reports and mended edits, which `LookupError` a wrong name gets, and that a run of `:listed` links is joined into one are tested by examples. Which loop is shown, when there are several, is tested against Stet's package `graph`.
 
 ## Size
 Every node's order is stored, so memory grows with the sum of their lengths. These times are from test/large.stet, with an argument of 5:
@@ -184,3 +209,12 @@ Every node's order is stored, so memory grows with the sum of their lengths. The
 | One line of descent, 10,000 deep | The last loses its key | 1 | 1.8 s | 2.6 s |
 
 For each node, the report only looks at the keys that it or an ancestor gained or lost, and at the keys of the nodes from the first to the last place where its two orders differ. So moving an ancestor that has many keys, in the orders of many nodes, does cost those nodes times those keys.
+
+**Mending costs about one edit for each try,** and each swap takes a try of its own. There's no limit on their number, and a circle may be followed twice before it's noticed. These times are from test/large_mending.stet:
+
+| Hierarchy | Outcome | One plain edit | With mending |
+|-|-|-|-|
+| 100,000 profiles and 10 phones | 10 swaps | 0.09 s | 0.6 s |
+| 100,000 profiles | Refused for a circle, after 3 tries | 0.07 s | 0.15 s |
+| 1,000 phones | 1,000 swaps | 0.5 ms | 0.4 s |
+| 5,000 phones, with an argument of 5 | 5,000 swaps | 3 ms | 12 s |
