@@ -144,8 +144,8 @@ For every hierarchy that can be built:
 - What's read back is just the hierarchy's nodes, with their parents and keys, sorted as the table says. `Hierarchy.of` accepts it, and that gives the same parents, orders and suppliers.
 
 For building one:
-- `add` accepts a declaration exactly when the name is new, the parents are known and different, and some order could keep the rules above. It adds just that node, leaves earlier ones alone, and a refusal changes nothing.
-- `Hierarchy.of` succeeds exactly when the names are different and C3 gives each of them an order. The result has every declaration, with its parents and keys, and no other node.
+- `add` accepts a declaration exactly when the name is new, the parents are declared and not repeated, and some order could keep the first three rules above. It adds just that node, leaves earlier ones alone, and a refusal changes nothing.
+- `Hierarchy.of` succeeds exactly when no name is repeated, every parent is declared, there's no cycle, and C3 gives each node an order. The result has every declaration, with its parents and keys, and no other node.
 - The `Problem` of a refusal is real: the name is repeated, the parent is unknown or repeated, or the nodes extend each other in a cycle. A conflict's node has no order, though each of its parents has one.
 
 For every conflict:
@@ -155,20 +155,23 @@ For every conflict:
 
 For every edit:
 - If it's accepted, the hierarchy has just the nodes, parents and keys that were last declared or swapped. If it's refused, nothing changes.
-- It's accepted only if it passes the first three checks. A refusal is true of the edit, which passed the checks before that one. Its `Problem` is real in the edited declarations, and so a conflict's chain and swaps are as described above.
+- It's accepted exactly when it passes the four checks under Editing. Otherwise it's refused for the first of them that it fails.
+- If it's refused for a `Problem`, the edited declarations really have that problem, and the rules for a conflict hold too.
 - If it's repeated with one of its conflict's swaps appended, that swap fits, and the conflict's node has an order.
 - The report has every added and removed name, changed order and changed list of suppliers, sorted and once each, and nothing else.
 - A preview gives the same report or refusal.
 
 For every edit with mending:
-- If it's accepted, it leaves the same hierarchy, and gives the same report, as the plain edit with the returned swaps appended. Each of those is the first swap of the conflict that the edit had until then.
+- If it's accepted, it leaves the same hierarchy, and gives the same report, as the plain edit with the returned swaps appended. Each of those was listed first in the conflict that refused the try before it.
 - It's refused only if appending first swaps would never get it accepted, however long that went on. The refusal is the plain edit's, and nothing changes.
 - A preview gives the same answer or refusal.
 
 No call panics, and that includes printing a problem, a refusal, a report or a mended edit. Building, editing, mending, reading back and lookups always end. So a program with `must not panic` or `must terminate` can use the package, which slow/strict_caller.sh checks.
 
 ### Where the proofs stop
-- It isn't proved how much time and memory a call takes, or that mending needs few tries.
+- A call is proved to end, but not to end soon, or to fit in memory. A refusal or a report can take minutes, in the cases that Size warns of, and a few hundred nodes can be arranged so that mending does too.
+- It isn't proved which conflict is reported when there are several, or which of its swaps is listed first. Those decide which nodes mending changes.
+- Mending may swap the parents of a node that the edit itself declares, and so take back what you asked for. Read its `swaps` to find out.
 - A swap is only proved to help the refused node and its ancestors. An edit that makes it may still be refused for another node's conflict.
 - The proofs rely on Stet's standard library, some of which is assumed and not proved.
 
