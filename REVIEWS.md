@@ -29,3 +29,25 @@ These follow the tickets, so they aren't bugs. The times were taken with other r
 4. **Should a line break in a name be escaped when it's printed?** Adding a node named `x`, a line break and `removed a` prints the two lines "added x" and "removed a", though a is still there. The report's data is right.
 
 The owner has already accepted slow refusals. For the record, a conflict with a `:merged` link above one node with 2,000 parents takes 40 s, and with 4,000 it takes 5 minutes.
+
+## 2027-01-07, at 72352c1
+I found no new bug. The code hasn't changed since the review above, so its slow report is still open.
+
+### What I tried
+I looked where that review didn't, through programs that import the package.
+- A released program, given 1,523 real classes from Python in shuffled sequence. Every order, and every supplier of five methods, agreed with Python's.
+- The printed text of 3,000 conflicts among 20 to 120 nodes, of which 1,115 had a `:merged` link. Each chain was a true loop, with runs joined, and a `:merged` link only where it's needed. The swaps were just those that work, once each, with a node's before its ancestors'.
+- README.md's advice on strangers. `tasks.isolated` returned a hierarchy and a conflict, and stopped a slow refusal and two oversized builds at its limits.
+- 500 mended edits of one shared hierarchy, from several cores at once. None was lost.
+- A web page, in the simulated browser only. It mended an edit, sorted names byte for byte, and explained a conflict 3,000 deep.
+- 300,000 rounds of accepted and refused edits, which stayed at 13 MB and ended with the themes that they started from.
+- Edits that remove or redeclare 500,000 nodes, or replace a million keys, each in under 3 s. A new key for the root of a line 10,000 deep took 9 s.
+- `stet release` of the package, and `stet prove deps` in a caller. Both passed.
+
+### For the owner to decide
+These break no rule, so they aren't bugs.
+1. **Should the name of an unrelated profile decide what mending does?** README.md says that it isn't proved which swap is listed first, but not that a node outside the conflict can change it.
+   - Take the ticket's five themes, add a profile that extends phone, and do case 2. If the profile is named zoe, the swap is in phone, as in the ticket. If it's named alice, the swap is in night, so night now consults compact before dark, and phone is left alone.
+   - It can decide whether the edit is accepted. Also declare extra, and office, extending night, dark, extra, compact. With zoe, case 2 is accepted after one swap. With alice, it's refused.
+   - `add` and an edit can disagree too. Build the five themes with `add`, phone before night. Adding bedside lists the swap in night first, but a preview of the same declaration lists the one in phone first. So someone who took the first swap by hand may get another from mending.
+2. **Is a node with very many parents fast enough?** Its cost grows with the square of their number, which README.md doesn't say. Its 1.1 s for 25,000 parents is for parents with no ancestors. If each extends dark, compact, the build takes 3 s. With 100,000 such parents it takes 75 s, and giving one of them a key takes another 79 s, with other runs on the machine.
