@@ -164,3 +164,51 @@ test "there's no blank line where there are no swaps, or the report is empty" {
   expect printed("night: dark base compact") == "in night, list compact before base"
   expect printed("night: dark compact") == ""
 }
+
+fn themes_with(declarations: Str) -> Hierarchy {
+  Hierarchy.of(themes().declarations() + declare(declarations))
+}
+
+test "a swap that would take back the caller's change is passed over" {
+  var hierarchy = themes_with("desk: dark compact; wall: desk night")
+  in_desk = swap_in("desk", "dark", "compact", "compact dark")
+  changes = each(
+    Edit { declarations: declare("night: compact dark") },
+    Edit { swaps: [swap_in("night", "dark", "compact", "compact dark")] },
+  )
+
+  expect hierarchy.preview(changes) fails :problem(:conflict(found))
+    and found.node == "wall"
+    and found.swaps == [swap_in("night", "compact", "dark", "dark compact"), in_desk]
+
+  mended = mend(edit hierarchy, changes)
+  expect mended.swaps == [in_desk]
+  expect mended.report == Report {
+    orders: [
+      reordered("desk dark compact base", "desk compact dark base"),
+      reordered("night dark compact base", "night compact dark base"),
+      reordered("wall desk night dark compact base", "wall desk night compact dark base"),
+    ],
+  }
+}
+
+test "an edit is refused if the only swap would take it back" {
+  hierarchy = themes_with("extra; office: night dark extra compact")
+  found = conflict(hierarchy, Edit { declarations: declare("night: compact dark") })
+  expect found.node == "office"
+  expect found.swaps == [swap_in("night", "compact", "dark", "dark compact")]
+}
+
+test "two parents aren't put back, even if they weren't neighbors" {
+  hierarchy = Hierarchy.of(declare("X; M; Y; A: X M Y; B: A X M Y"))
+  found = conflict(hierarchy, Edit { declarations: declare("A: Y X") })
+  expect found.swaps == [swap_in("A", "Y", "X", "X Y")]
+}
+
+test "a new node has nothing to be put back" {
+  var hierarchy = themes()
+  expect mend(edit hierarchy, Edit { declarations: declare("site: base dark") }) == Mended {
+    swaps: [swap_in("site", "base", "dark", "dark base")],
+    report: Report { added: ["site"] },
+  }
+}
