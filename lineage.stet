@@ -26,7 +26,9 @@ import ./node {
   Id, Node, ancestry, has_no_repeated_ids, is_sound, linearize, lists_to_merge, names_of,
   order_is_stored, parent_lists, stays_sound,
 }
-import ./ordering { are_below, has_no_repeats, has_twice, is_ascending, keeps, renamed }
+import ./ordering {
+  are_below, comes_before, has_no_repeats, has_twice, is_ascending, keeps, renamed,
+}
 
 pub type Conflict = conflict.Conflict
 pub type Edit = edits.Edit

@@ -29,6 +29,8 @@ pub fn Hierarchy.apply_with_mending(edit self, changes: Edit) -> ignorable Mende
     }
   }
 
+  claim if succeeds { keeps_reversals(old self, changes, self) }
+  claim if succeeds { are_all_new(changes.swaps, result.swaps) }
   claim if fails {
     identical(self, old self) and (old self).cannot_be_mended(changes)
   }
@@ -112,6 +114,37 @@ fn first_swap(refusal: Refusal) -> Swap? {
 }
 
 // The claims about mending are written in these terms.
+
+// Any two parents that the edit itself reversed are still reversed once it has been mended.
+pub spec fn keeps_reversals(before: Hierarchy, changes: Edit, after: Hierarchy) -> Bool {
+  every name: Text, a: Text, b: Text {
+    if comes_before(before.stored_parents(name), a, b)
+        and declared_after(before.declarations(), changes, changes.swaps, name) is some(asked)
+        and comes_before(asked.parents, b, a) {
+      comes_before(after.stored_parents(name), b, a)
+    }
+  }
+}
+
+// No swap that was made exchanges the same two parents as one before it, the caller's included. So
+// there are no more of them than there are pairs of parents.
+pub spec fn are_all_new(own: [Swap], made: [Swap]) -> Bool {
+  every at, swap in made { not have_exchanged(own + made[..at], swap) }
+}
+
+spec fn have_exchanged(swaps: [Swap], swap: Swap) -> Bool {
+  any each in swaps {
+    each.node == swap.node
+      and ((each.first == swap.first and each.second == swap.second)
+        or (each.first == swap.second and each.second == swap.first))
+  }
+}
+
+// What `parents` answers. A name that isn't declared has none.
+spec fn Hierarchy.stored_parents(self, name: Str) -> [Text] {
+  id = @ids.get(name) else return []
+  renamed(names_of(@nodes), @nodes[id].parents)
+}
 
 // The second edit is the first, with any number of swaps appended.
 spec fn is_longer(changes: Edit, retry: Edit) -> Bool {

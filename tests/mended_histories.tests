@@ -52,6 +52,30 @@ fn plain_refusal(hierarchy: Hierarchy, changes: Edit) -> Refusal {
   panic("it was accepted without mending")
 }
 
+fn lists_before(declarations: [Declaration], node: Str, first: Str, second: Str) -> Bool {
+  declaration = declarations.first_where(each => each.name == node) else return false
+  declaration.parents.find(first) is some(at) and declaration.parents[at + 1..].has(second)
+}
+
+// Whichever swaps were chosen, none of them took back a part of the edit or repeated another.
+fn check_nothing_undone(current: [Declaration], changes: Edit, made: [Swap]) {
+  asked = model.edited(current, changes)
+  all = changes.swaps + made
+  after = model.edited(current, Edit { ..changes, swaps: all })
+  for node in current {
+    for at, first in node.parents {
+      for second in node.parents[at + 1..] {
+        if lists_before(asked, node.name, second, first) {
+          expect lists_before(after, node.name, second, first)
+        }
+      }
+    }
+  }
+
+  pairs = all.map(swap => (swap.node, [swap.first, swap.second].sorted()))
+  for pair in pairs[changes.swaps.size..] { expect pairs.count(each => each == pair) == 1 }
+}
+
 // Returns how each edit ended, and its number of swaps.
 fn check_history(seed: u64) -> List<(Ending, Int)> {
   var rng = random.new(seed), endings = List<(Ending, Int)>()
@@ -62,6 +86,7 @@ fn check_history(seed: u64) -> List<(Ending, Int)> {
     (ending, swaps) = by_hand(current, changes)
     endings.push((ending, swaps.size))
     if ending == :accepted {
+      check_nothing_undone(current, changes, hierarchy.preview_with_mending(changes).swaps)
       after = model.edited(current, Edit { ..changes, swaps: changes.swaps + swaps })
       mended = Mended { swaps, report: model.report(current, after) }
       expect hierarchy.preview_with_mending(changes) == mended
