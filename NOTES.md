@@ -17,6 +17,7 @@ None.
 11. An edit's report misses no changed order or suppliers, and lists nothing that stayed the same.
 12. An edit that's accepted with mending leaves the same hierarchy, and gives the same report, as the plain edit with the returned swaps appended.
 13. An edit that's refused with mending changes nothing.
+14. Mending never puts back two parents that my edit reversed, and never exchanges the same two parents of a node twice.
 
 ## Other rules that a user would notice
 - Names and keys are any text, even empty, and are compared byte for byte.
@@ -30,7 +31,6 @@ None.
 - A swap fits only if `first` is right before `second`. One that's written by hand with those two the other way round is refused.
 - An empty report prints nothing. An edit that changes a node's parents, but no order or suppliers, has an empty report.
 - An edit may cost a rebuild, but its report mustn't cost every node times every key when few nodes are affected.
-- Mending appends the first swap of each conflict, and no other. It gives up, with the refusal of the edit as I gave it, when a conflict has no swaps, or when the swaps would go round in circles forever (rule 9). There's no limit on the number of tries.
-- Mending may undo one of my own swaps, or one that it made earlier. Every swap that it made is returned, even if a later one undid it.
+- Mending doesn't go back on a swap to try another, so it may refuse an edit that other swaps would have mended.
 - A mended edit prints its swaps without an indent. With no swaps and an empty report, it prints nothing.
 - Each try of a mended edit may cost what a plain edit does.

@@ -116,7 +116,11 @@ An accepted edit returns a `Report`, which prints one line for each entry. Its l
 `preview` gives the same report or refusal as `apply`, and changes nothing.
 
 ## Mending
-`apply_with_mending` tries an edit as you gave it. While it's refused for a conflict, the first of that conflict's swaps is appended, and it's tried again. With the themes as they were first declared:
+`apply_with_mending` tries an edit as you gave it. While it's refused for a conflict, one of that conflict's swaps is appended, and it's tried again. That's the first that's left, once it has passed over any swap that would:
+- put two parents back in the sequence that their node listed them in before the edit, as neighbors or not, or
+- exchange the same two parents of a node as an earlier swap of this edit, yours or mending's.
+
+With the themes as they were first declared:
 ```stet
 bedside = Declaration { name: "bedside", parents: ["night", "phone"] }
 mended = themes.apply_with_mending(Edit { declarations: [bedside] })
@@ -130,7 +134,7 @@ order of phone: from [phone, compact, dark, base] to [phone, dark, compact, base
 ```
 The answer is a `Mended`. Its `swaps` are those that were made for you, in sequence and without your own, and its `report` compares the hierarchy before the edit with the final one.
 
-Mending gives up at a conflict that has no swaps, or when the swaps go round in a circle, as they do if two nodes keep swapping a shared ancestor's parents back and forth. No other swap is tried, even if one would work. You then get the refusal that `apply` would give, and nothing changes.
+Mending gives up at a conflict that has no swap left. It doesn't go back on an earlier choice, even if another would have worked. You then get the refusal that `apply` would give, and nothing changes.
 
 `preview_with_mending` gives the same answer or refusal, and changes nothing.
 
@@ -162,16 +166,17 @@ For every edit:
 - A preview gives the same report or refusal.
 
 For every edit with mending:
-- If it's accepted, it leaves the same hierarchy, and gives the same report, as the plain edit with the returned swaps appended. Each of those was listed first in the conflict that refused the try before it.
-- It's refused only if appending first swaps would never get it accepted, however long that went on. The refusal is the plain edit's, and nothing changes.
+- If it's accepted, it leaves the same hierarchy, and gives the same report, as the plain edit with the returned swaps appended. Each of those was the first that was left in the conflict that refused the try before it.
+- Two parents that your edit reversed stay reversed, and no swap that's made for you exchanges the same two parents of a node as an earlier one.
+- It's refused only if appending the first swap that's left would never get it accepted. The refusal is the plain edit's, and nothing changes.
 - A preview gives the same answer or refusal.
 
 No call panics, and that includes printing a problem, a refusal, a report or a mended edit. Building, editing, mending, reading back and lookups always end. So a program with `must not panic` or `must terminate` can use the package, which slow/strict_caller.sh checks.
 
 ### Where the proofs stop
-- A call is proved to end, but not to end soon, or to fit in memory. A refusal or a report can take minutes, in the cases that Size warns of, and a few hundred nodes can be arranged so that mending does too.
+- A call is proved to end, but not to end soon, or to fit in memory. A refusal or a report can take minutes, in the cases that Size warns of.
 - It isn't proved which conflict is reported when there are several, or which of its swaps is listed first. Those decide which nodes mending changes.
-- Mending may swap the parents of a node that the edit itself declares, and so take back what you asked for. Read its `swaps` to find out.
+- Mending may still swap two parents of a node that the edit declares, if the node is new, one of the two is new to it, or you left them in the sequence that they had. Read its `swaps` to find out.
 - A swap is only proved to help the refused node and its ancestors. An edit that makes it may still be refused for another node's conflict.
 - The proofs rely on Stet's standard library, some of which is assumed and not proved.
 
@@ -213,11 +218,11 @@ Every node's order is stored, so memory grows with the sum of their lengths. The
 
 For each node, the report only looks at the keys that it or an ancestor gained or lost, and at the keys of the nodes from the first to the last place where its two orders differ. So moving an ancestor that has many keys, in the orders of many nodes, does cost those nodes times those keys.
 
-**Mending costs about one edit for each try,** and each swap takes a try of its own. There's no limit on their number, and a circle may be followed twice before it's noticed. These times are from test/large_mending.stet:
+**Mending costs about one edit for each try,** and each swap takes a try of its own. There's at most one swap for each pair of a node's parents. These times are from test/large_mending.stet:
 
 | Hierarchy | Outcome | One plain edit | With mending |
 |-|-|-|-|
 | 100,000 profiles and 10 phones | 10 swaps | 0.09 s | 0.6 s |
-| 100,000 profiles | Refused for a circle, after 3 tries | 0.07 s | 0.15 s |
+| 100,000 profiles | Refused with no swap left, after 2 tries | 0.08 s | 0.13 s |
 | 1,000 phones | 1,000 swaps | 0.5 ms | 0.4 s |
 | 5,000 phones, with an argument of 5 | 5,000 swaps | 3 ms | 12 s |

@@ -2,11 +2,10 @@
 
 part proofs/edits
 
-import ./circles { end_alike, has_same_items, is_rearrangement, last_parents }
 import ./conflict { Conflict, Swap, resolves, with_swap }
 import ./declared { has_order, have_different_names, is_declared, is_sorted_by_name, parents_of }
 import ./lineage { Declaration, Problem, is_real }
-import ./ordering { has_no_repeats, has_twice, swapped }
+import ./ordering { comes_before, has_no_repeats, has_twice, swapped }
 
 // Changes that are made together, and judged only by their end result.
 pub data Edit {

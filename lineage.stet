@@ -7,10 +7,6 @@ must not panic
 
 part mending, report, proofs/lineage, proofs/mending, proofs/report
 
-import ./circles {
-  arrangements, circles_are_unavoidable, end_alike, ends_in_a_circle, go_in_a_circle, has_no_circle,
-  is_rearrangement, one_more_without_a_circle,
-}
 import ./conflict { is_declared_in, is_explained }
 import ./cycles { depth_first, is_cycle }
 import ./declared {
@@ -18,8 +14,8 @@ import ./declared {
   have_different_names, is_declared, is_sorted_by_name, order_is_as_declared, order_of, parents_of,
 }
 import ./edits {
-  a_suggested_swap_works, alike_swaps_edit_alike, can_be_made, declaration_in, declared_after,
-  edited, is_edited, is_first_fault, swaps_only_rearrange,
+  a_suggested_swap_works, can_be_made, declaration_in, declared_after, edited, is_edited,
+  is_first_fault, is_rearrangement, other_pairs_keep_their_sequence, swaps_only_rearrange,
 }
 import ./merge { keeps_all }
 import ./node {

@@ -14,8 +14,9 @@ Mended is Shown {
   }
 }
 
-// Makes an edit, appending the first swap of each conflict until it's accepted. If that never
-// happens, it fails as `apply` would, and changes nothing.
+// Makes an edit, appending a swap from each conflict until it's accepted. It takes the first that
+// neither puts two parents back as they were before the edit, nor exchanges them a second time. If
+// there's none, it fails as `apply` would, and changes nothing.
 pub fn Hierarchy.apply_with_mending(edit self, changes: Edit) -> ignorable Mended fails Refusal {
   claim terminates
   claim if succeeds {
@@ -72,6 +73,8 @@ fn Hierarchy.rebuilt_with_mending(self, changes: Edit) -> (Hierarchy, List<Swap>
     }
   }
 
+  claim if succeeds { keeps_reversals(self, changes, result.0) }
+  claim if succeeds { are_all_new(changes.swaps, result.1) }
   claim if fails refusal { @rebuilt(changes) fails plain and plain == refusal }
   claim if fails { @cannot_be_mended(changes) }
 
@@ -85,32 +88,49 @@ fn Hierarchy.rebuilt_with_mending(self, changes: Edit) -> (Hierarchy, List<Swap>
       none => retry == changes
     }
 
-    // Each try has had another arrangement of the parents, and there are only so many.
-    invariant has_no_circle(retry.swaps[own..])
-    decreases arrangements(all).size - (retry.swaps.size - own)
+    // Each try uses up a pair of parents, and there are only so many.
+    decreases parent_pairs(all).size - (retry.swaps.size - own)
 
     spec tried = retry
     after = @rebuilt(retry) catch refusal {
       original = first_refusal else refusal
       proof a_dead_end_is_final(self, changes, tried)
-      retry.swaps.push(first_swap(refusal) else fail original)
+      retry.swaps.push(@first_swap_left(refusal, retry.swaps) else fail original)
       proof one_more_try(self, changes, tried, retry)
-      proof a_circle_is_final(self, changes, retry)
-
-      // The caller's own swaps weren't tried one by one, so it's no circle to undo one of those.
-      if go_in_a_circle(retry.swaps[own..]) { fail original }
-      proof a_new_arrangement(self, changes, tried, retry)
+      proof pairs_run_out(self, changes, retry)
       first_refusal = original
       continue
     }
 
+    proof nothing_is_undone(self, changes, retry, after)
     return (after, retry.swaps[own..])
   }
 }
 
-fn first_swap(refusal: Refusal) -> Swap? {
+// The hierarchy is as it was before the edit, and `earlier` has all of the edit's swaps so far.
+fn Hierarchy.first_swap_left(self, refusal: Refusal, earlier: [Swap]) -> Swap? {
+  claim result == @first_allowed(refusal, earlier)
+
   :problem(:conflict(found)) = refusal else return none
-  try found.swaps.first()
+  try found.swaps.first_where(swap => {
+    not @lists_before(swap.node, swap.second, swap.first)
+      and not earlier.any(each => are_of_one_pair(each, swap))
+  })
+}
+
+// Whether the node has both as parents, in this sequence. They needn't be neighbors.
+fn Hierarchy.lists_before(self, node: Str, first: Str, second: Str) -> Bool {
+  claim result == comes_before(@stored_parents(node), first, second)
+
+  parents = @nodes[@ids.get(node) else return false].parents
+  at = parents.find_where(id => @nodes[id].name == first) else return false
+  parents[at + 1..].any(id => @nodes[id].name == second)
+}
+
+fn are_of_one_pair(a: Swap, b: Swap) -> Bool {
+  a.node == b.node
+    and ((a.first == b.first and a.second == b.second)
+      or (a.first == b.second and a.second == b.first))
 }
 
 // The claims about mending are written in these terms.
@@ -153,14 +173,15 @@ spec fn is_longer(changes: Edit, retry: Edit) -> Bool {
     and changes.swaps.is_prefix_of(retry.swaps)
 }
 
-// Each swap that's appended is the first of the conflict that the edit had until then.
+// Each swap that's appended is the first that's allowed, of the conflict that the edit had until
+// then.
 pub spec fn Hierarchy.is_retry(self, changes: Edit, retry: Edit) -> Bool {
   is_longer(changes, retry) and every at in changes.swaps.size..retry.swaps.size {
     @suggests(up_to(retry, at), retry.swaps[at])
   }
 }
 
-// However long the first swaps were appended, the edit would never be accepted.
+// However long such swaps were appended, the edit would never be accepted.
 pub spec fn Hierarchy.cannot_be_mended(self, changes: Edit) -> Bool {
   every retry: Edit {
     if @is_retry(changes, retry) { not (@rebuilt(retry) returns _) }
@@ -168,11 +189,18 @@ pub spec fn Hierarchy.cannot_be_mended(self, changes: Edit) -> Bool {
 }
 
 spec fn Hierarchy.suggests(self, changes: Edit, swap: Swap) -> Bool {
-  if @rebuilt(changes) fails refusal {
-    return refusal is :problem(:conflict(found)) and found.swaps.first() == swap
-  }
+  if @rebuilt(changes) fails refusal { return @first_allowed(refusal, changes.swaps) == swap }
 
   false
+}
+
+spec fn Hierarchy.first_allowed(self, refusal: Refusal, earlier: [Swap]) -> Swap? {
+  :problem(:conflict(found)) = refusal else return none
+  try found.swaps.first_where(swap => not @puts_back(swap) and not have_exchanged(earlier, swap))
+}
+
+spec fn Hierarchy.puts_back(self, swap: Swap) -> Bool {
+  comes_before(@stored_parents(swap.node), swap.second, swap.first)
 }
 
 // The edit with only its first few swaps.

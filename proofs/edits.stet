@@ -73,6 +73,17 @@ pub proof fn there_is_one_outcome(
   same_members_sorted(a, b, (x, y) => x.name < y.name)
 }
 
+// The swap's two parents, and all in its list, are among those that its node was declared with.
+pub spec fn is_rearrangement(all: [Declaration], swap: Swap) -> Bool {
+  swap.parents.has(swap.first) and swap.parents.has(swap.second) and any each in all {
+    each.name == swap.node and has_only(swap.parents, each.parents)
+  }
+}
+
+spec fn has_only(list: [Text], items: [Text]) -> Bool {
+  every item in list { items.has(item) }
+}
+
 pub proof fn swaps_only_rearrange(current: [Declaration], changes: Edit, count: Int) {
   require can_be_made(current, changes), 0 <= count <= changes.swaps.size
   claim every swap in changes.swaps[..count] {
@@ -88,20 +99,38 @@ pub proof fn swaps_only_rearrange(current: [Declaration], changes: Edit, count: 
   all = current + changes.declarations
   declaration = declared_after(current, changes, earlier, swap.node) else return
   prove any each in all {
-    each.name == swap.node and has_same_items(each.parents, declaration.parents)
+    each.name == swap.node and has_only(declaration.parents, each.parents)
   }
 }
 
-pub proof fn alike_swaps_edit_alike(
+// Two parents stay in sequence through the swaps from `start` on, if none of those exchanges them.
+pub proof fn other_pairs_keep_their_sequence(
   current: [Declaration],
-  a: Edit,
-  b: Edit,
-  from_a: [Declaration],
-  from_b: [Declaration],
+  changes: Edit,
+  start: Int,
+  name: Text,
+  first: Text,
+  second: Text,
 ) {
-  require a.declarations == b.declarations, a.removals == b.removals, end_alike(a.swaps, b.swaps)
-  require is_edited(current, a, from_a), is_edited(current, b, from_b)
-  claim from_a == from_b
+  require can_be_made(current, changes), 0 <= start <= changes.swaps.size
+  require declared_after(current, changes, changes.swaps[..start], name) is some(declaration)
+    and comes_before(declaration.parents, first, second)
+  require every swap in changes.swaps[start..] {
+    not (swap.node == name and swap.first == first and swap.second == second)
+  }
 
-  there_is_one_outcome(current, b, from_a, from_b)
+  claim declared_after(current, changes, changes.swaps, name) is some(last)
+    and comes_before(last.parents, first, second)
+  decreases changes.swaps.size - start
+
+  swap = changes.swaps.get(start) else return
+  earlier = declared_after(current, changes, changes.swaps[..start], name) else return
+  if swap.node == name { a_swap_moves_one_pair(swap, earlier.parents, first, second) }
+  other_pairs_keep_their_sequence(current, changes, start + 1, name, first, second)
+}
+
+proof fn a_swap_moves_one_pair(swap: Swap, parents: [Text], first: Text, second: Text) {
+  require is_swap_of(swap, parents), comes_before(parents, first, second)
+  require swap.first != first or swap.second != second
+  claim comes_before(swap.parents, first, second)
 }

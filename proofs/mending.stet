@@ -7,37 +7,102 @@ proof fn one_more_try(hierarchy: Hierarchy, changes: Edit, tried: Edit, retry: E
   claim hierarchy.is_retry(changes, retry)
 }
 
-// A try that closes no circle uses up one of the arrangements.
-proof fn a_new_arrangement(hierarchy: Hierarchy, changes: Edit, tried: Edit, retry: Edit) {
-  spec own = changes.swaps.size
+proof fn made_swaps_are_allowed(hierarchy: Hierarchy, changes: Edit, retry: Edit) {
+  spec made = retry.swaps[changes.swaps.size..]
 
-  require is_longer(changes, tried), is_longer(tried, retry)
-  require retry.swaps.size == tried.swaps.size + 1,
-    hierarchy.suggests(tried, retry.swaps[tried.swaps.size])
-  require has_no_circle(tried.swaps[own..]), not ends_in_a_circle(retry.swaps[own..])
+  require hierarchy.is_retry(changes, retry)
 
-  claim has_no_circle(retry.swaps[own..])
-  claim retry.swaps.size - own < arrangements(hierarchy.declarations() + changes.declarations).size
+  claim are_all_new(changes.swaps, made) and every swap in made { not hierarchy.puts_back(swap) }
+
+  prove every at, swap in made {
+    not have_exchanged(changes.swaps + made[..at], swap) and not hierarchy.puts_back(swap)
+  } by {
+    tried = up_to(retry, changes.swaps.size + at)
+    prove hierarchy.suggests(tried, swap)
+    prove tried.swaps == changes.swaps + made[..at]
+  }
+}
+
+proof fn nothing_is_undone(before: Hierarchy, changes: Edit, retry: Edit, after: Hierarchy) {
+  require before.is_retry(changes, retry), after.is_outcome(before.declarations(), retry)
+  claim keeps_reversals(before, changes, after)
+  claim are_all_new(changes.swaps, retry.swaps[changes.swaps.size..])
+
+  current = before.declarations()
+  made_swaps_are_allowed(before, changes, retry)
+  prove retry.swaps[..changes.swaps.size] == changes.swaps
+  prove every name: Text, a: Text, b: Text {
+    if comes_before(before.stored_parents(name), a, b)
+        and declared_after(current, changes, changes.swaps, name) is some(asked)
+        and comes_before(asked.parents, b, a) {
+      comes_before(after.stored_parents(name), b, a)
+    }
+  } by {
+    other_pairs_keep_their_sequence(current, retry, changes.swaps.size, name, b, a)
+    if declared_after(current, retry, retry.swaps, name) is some(last) {
+      prove after.follows(last)
+      prove after.stored_parents(name) == last.parents
+    }
+  }
+}
+
+// Each node's name, with any two of its parents.
+spec fn parent_pairs(all: [Declaration]) -> [(Text, Text, Text)] {
+  all.flat_map(each => pairs_in(each))
+}
+
+spec fn pairs_in(each: Declaration) -> [(Text, Text, Text)] {
+  each.parents.flat_map(a => each.parents.map(b => (each.name, a, b)))
+}
+
+proof fn pair_is_listed(all: [Declaration], swap: Swap) {
+  require is_rearrangement(all, swap)
+  claim parent_pairs(all).has((swap.node, swap.first, swap.second))
+
+  each = all.first_where(one => {
+    one.name == swap.node and one.parents.has(swap.first) and one.parents.has(swap.second)
+  }) else return
+
+  prove each.parents.map(b => (each.name, swap.first, b)).has((swap.node, swap.first, swap.second))
+  prove pairs_in(each).has((swap.node, swap.first, swap.second))
+}
+
+// Why mending ends.
+proof fn pairs_run_out(hierarchy: Hierarchy, changes: Edit, retry: Edit) {
+  spec all = hierarchy.declarations() + changes.declarations
+  spec made = retry.swaps[changes.swaps.size..]
+
+  require hierarchy.is_retry(changes, retry), made.size > 0
+
+  claim made.size <= parent_pairs(all).size
 
   current = hierarchy.declarations()
-  swap = retry.swaps[tried.swaps.size]
+  tried = up_to(retry, retry.swaps.size - 1)
+  last = retry.swaps[retry.swaps.size - 1]
+  prove hierarchy.suggests(tried, last)
   if hierarchy.rebuilt(tried) fails refusal and refusal is :problem(:conflict(found)) {
-    a_suggested_swap_works(current, tried, found, swap, retry)
+    a_suggested_swap_works(current, tried, found, last, retry)
   }
 
   swaps_only_rearrange(current, retry, retry.swaps.size)
-  one_more_without_a_circle(tried.swaps[own..], retry.swaps[own..])
-  circles_are_unavoidable(current + changes.declarations, retry.swaps[own..])
+  made_swaps_are_allowed(hierarchy, changes, retry)
+  prove every swap in made { parent_pairs(all).has((swap.node, swap.first, swap.second)) } by {
+    pair_is_listed(all, swap)
+  }
+
+  pigeonhole(made, swap => (swap.node, swap.first, swap.second), parent_pairs(all))
 }
 
-// A refusal that suggests no swap is where every run of first swaps ends.
+// A refusal that leaves no swap to make is where every run of tries ends.
 proof fn a_dead_end_is_final(hierarchy: Hierarchy, changes: Edit, tried: Edit) {
   require hierarchy.is_retry(changes, tried)
-  claim if hierarchy.rebuilt(tried) fails refusal and first_swap(refusal) is none {
+  claim if hierarchy.rebuilt(tried) fails refusal
+      and hierarchy.first_allowed(refusal, tried.swaps) is none {
     hierarchy.cannot_be_mended(changes)
   }
 
-  if hierarchy.rebuilt(tried) fails refusal and first_swap(refusal) is none {
+  if hierarchy.rebuilt(tried) fails refusal
+      and hierarchy.first_allowed(refusal, tried.swaps) is none {
     prove every other: Edit {
       if hierarchy.is_retry(changes, other) { not (hierarchy.rebuilt(other) returns _) }
     } by {
@@ -55,66 +120,4 @@ proof fn retries_agree(hierarchy: Hierarchy, changes: Edit, a: Edit, b: Edit, co
 
   if count == changes.swaps.size { return }
   retries_agree(hierarchy, changes, a, b, count - 1)
-}
-
-// Once the swaps have gone in a circle, every further try is like one that was refused.
-proof fn a_circle_is_final(hierarchy: Hierarchy, changes: Edit, tried: Edit) {
-  require hierarchy.is_retry(changes, tried)
-  claim if ends_in_a_circle(tried.swaps[changes.swaps.size..]) {
-    hierarchy.cannot_be_mended(changes)
-  }
-
-  own = changes.swaps.size
-  made = tried.swaps[own..]
-  prove every at in 0..made.size {
-    if end_alike(made[..at], made) { hierarchy.cannot_be_mended(changes) }
-  } by {
-    prove every other: Edit {
-      if hierarchy.is_retry(changes, other) { not (hierarchy.rebuilt(other) returns _) }
-    } by {
-      follows_the_circle(hierarchy, changes, tried, own + at, own, other, own)
-    }
-  }
-}
-
-// The circle goes from `start` to the end of `tried`. The other run has got to `reached`, where
-// it's like `tried` was at `at`.
-proof fn follows_the_circle(
-  hierarchy: Hierarchy,
-  changes: Edit,
-  tried: Edit,
-  start: Int,
-  at: Int,
-  other: Edit,
-  reached: Int,
-) {
-  require hierarchy.is_retry(changes, tried), hierarchy.is_retry(changes, other)
-  require changes.swaps.size <= start < tried.swaps.size,
-    end_alike(tried.swaps[..start], tried.swaps)
-  require changes.swaps.size <= at < tried.swaps.size,
-    changes.swaps.size <= reached <= other.swaps.size
-  require end_alike(tried.swaps[..at], other.swaps[..reached])
-  claim not (hierarchy.rebuilt(other) returns _)
-  decreases other.swaps.size - reached
-
-  swap = tried.swaps[at]
-  alike_tries_end_alike(hierarchy, up_to(tried, at), up_to(other, reached), swap)
-  if reached == other.swaps.size { return }
-
-  next = if at + 1 == tried.swaps.size { start } else { at + 1 }
-  follows_the_circle(hierarchy, changes, tried, start, next, other, reached + 1)
-}
-
-proof fn alike_tries_end_alike(hierarchy: Hierarchy, a: Edit, b: Edit, swap: Swap) {
-  require a.declarations == b.declarations, a.removals == b.removals, end_alike(a.swaps, b.swaps)
-  require hierarchy.suggests(a, swap)
-  claim not (hierarchy.rebuilt(b) returns _)
-  claim every other: Swap {
-    if hierarchy.suggests(b, other) { other == swap }
-  }
-
-  current = hierarchy.declarations()
-  if edited(current, a) returns from_a and edited(current, b) returns from_b {
-    alike_swaps_edit_alike(current, a, b, from_a, from_b)
-  }
 }

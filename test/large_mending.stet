@@ -43,18 +43,18 @@ fn mend_phones(profiles: Int, phones: Int) {
   })
 }
 
-// The last two nodes keep swapping the parents of "wide", which both of them extend.
-fn give_up_on_a_circle(profiles: Int) {
+// x has the parents of "wide" swapped, and then y could only be helped by swapping them back.
+fn run_out_of_swaps(profiles: Int) {
   declarations: List<Declaration> = [
     extending("tall", ["compact", "dark"]),
-    extending("thin", ["dark", "compact"]),
     extending("wide", ["dark", "compact"]),
-    extending("x", ["wide", "tall"]),
-    extending("y", ["wide", "thin"]),
+    extending("extra", []),
+    extending("x", ["tall", "wide"]),
+    extending("y", ["wide", "dark", "extra", "compact"]),
   ]
 
-  shape = "a circle among {profiles} profiles"
-  run(shape, themes(profiles, 0), Edit { declarations }, 3, answer => answer is none)
+  shape = "no swap left among {profiles} profiles"
+  run(shape, themes(profiles, 0), Edit { declarations }, 2, answer => answer is none)
 }
 
 // A switch is on if it lists its y before its x.
@@ -116,6 +116,6 @@ fn main() {
   scale = if Env.args() is [arg] { arg.to_int() else panic("the scale is a number") } else { 1 }
   mend_phones(100_000 * scale, 10)
   mend_phones(0, 1_000 * scale)
-  give_up_on_a_circle(100_000 * scale)
+  run_out_of_swaps(100_000 * scale)
   turn_a_switch_on()
 }

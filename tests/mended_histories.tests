@@ -10,8 +10,11 @@ const names: List<Text> = ["X", "Y", "Z", "d", "a", "g", "c", "h", "b", "f", "e"
 // The nodes mostly disagree about the sequence of X, Y and Z, which swaps can often mend.
 fn random_edit(edit rng: Rng, current: [Declaration]) -> Edit {
   var changes = Edit {}
+
+  // It takes an edit of many nodes to be refused after many swaps.
+  quarters = [1, 1, 2, 3][rng.below(4)]
   for at in 3..names.size {
-    if rng.below(4) > 0 { continue }
+    if rng.below(4) >= quarters { continue }
     known = current + changes.declarations
     var parents = names[3..at].reversed().filter(name => known.any(each => each.name == name))
     while parents.size > 2 { parents.remove(rng.below(parents.size)) }
@@ -28,33 +31,37 @@ fn random_edit(edit rng: Rng, current: [Declaration]) -> Edit {
   changes
 }
 
-type Ending = accepted | bad_edit | no_swaps | circle
+fn lists_before(declarations: [Declaration], node: Str, first: Str, second: Str) -> Bool {
+  declaration = declarations.first_where(each => each.name == node) else return false
+  declaration.parents.find(first) is some(at) and declaration.parents[at + 1..].has(second)
+}
 
-// Appends the first swap of each conflict, and remembers every list of declarations that it tried.
+fn pair_of(swap: Swap) -> (Text, List<Text>) { (swap.node, [swap.first, swap.second].sorted()) }
+
+type Ending = accepted | bad_edit | no_swaps | none_left
+
+// Appends the first swap of each conflict that isn't passed over.
 fn by_hand(current: [Declaration], changes: Edit) -> (Ending, List<Swap>) {
-  var made = List<Swap>(), tried = List<List<Declaration>>()
+  var made = List<Swap>()
   loop {
-    all = model.edited(current, Edit { ..changes, swaps: changes.swaps + made }) catch _ {
+    earlier = changes.swaps + made
+    all = model.edited(current, Edit { ..changes, swaps: earlier }) catch _ {
       return (:bad_edit, made)
     }
 
     fault = model.first_fault(all) else return (:accepted, made)
     if fault != :conflict { return (:bad_edit, made) }
-    if tried.has(all) { return (:circle, made) }
-    tried.push(all)
-    conflict = conflict_in(all) else panic("a fresh build missed the conflict")
-    made.push(conflict.swaps.first() else return (:no_swaps, made))
+    var left = (conflict_in(all) else panic("a fresh build missed the conflict")).swaps
+    if left.is_empty() { return (:no_swaps, made) }
+    left.retain(swap => not lists_before(current, swap.node, swap.second, swap.first))
+    left.retain(swap => not earlier.map(pair_of).has(pair_of(swap)))
+    made.push(left.first() else return (:none_left, made))
   }
 }
 
 fn plain_refusal(hierarchy: Hierarchy, changes: Edit) -> Refusal {
   _ = hierarchy.preview(changes) catch refusal { return refusal }
   panic("it was accepted without mending")
-}
-
-fn lists_before(declarations: [Declaration], node: Str, first: Str, second: Str) -> Bool {
-  declaration = declarations.first_where(each => each.name == node) else return false
-  declaration.parents.find(first) is some(at) and declaration.parents[at + 1..].has(second)
 }
 
 // Whichever swaps were chosen, none of them took back a part of the edit or repeated another.
@@ -72,7 +79,7 @@ fn check_nothing_undone(current: [Declaration], changes: Edit, made: [Swap]) {
     }
   }
 
-  pairs = all.map(swap => (swap.node, [swap.first, swap.second].sorted()))
+  pairs = all.map(pair_of)
   for pair in pairs[changes.swaps.size..] { expect pairs.count(each => each == pair) == 1 }
 }
 
@@ -109,7 +116,7 @@ test "mending does what a caller would do by hand" (seed: u64) { _ = check_histo
 test "the histories reach every ending, some of them after many swaps" {
   endings = List.filled_by(200, seed => u64(seed)).flat_map(seed => check_history(seed))
   for ending in Ending.all { expect endings.count(each => each.0 == ending) >= 10 }
-  for ending in [Ending.accepted, Ending.no_swaps, Ending.circle] {
+  for ending in [Ending.accepted, Ending.no_swaps, Ending.none_left] {
     expect endings.count(each => each.0 == ending and each.1 >= 3) >= 3
   }
 }

@@ -108,36 +108,34 @@ test "any other refusal is left as it is" {
   expect refusal(themes(), changes) == :unfit_swap(stale)
 }
 
-test "swaps that go in a circle are given up, though another swap would work" {
-  // C and D each swap E's parents, and so undo each other's work.
-  hierarchy = Hierarchy.of(declare("X; Y; A: Y X; B: X Y; E: X Y; D: E B"))
-  declarations = declare("C: E A")
-  found = conflict(hierarchy, Edit { declarations })
-  expect found.node == "C" and found.swaps.map(each => each.node) == ["E", "A"]
-  _ = hierarchy.preview(Edit { declarations, swaps: found.swaps[1..] })
+test "two nodes don't swap a shared ancestor back and forth" {
+  // C and D would each swap E's parents, and so undo each other's work.
+  var hierarchy = Hierarchy.of(declare("X; Y; A: Y X; B: X Y"))
+  expect mend(edit hierarchy, Edit { declarations: declare("C: A E; D: B E; E: X Y") }).swaps
+    == [swap_in("E", "X", "Y", "Y X"), swap_in("B", "X", "Y", "Y X")]
 }
 
-test "a circle needn't start at the first swap, or stay in one node" {
-  // The swaps are in D, and then in E, A, E and A, over and over.
+test "an edit is refused once its swaps are used up, however many were made" {
   declarations = declare("X; Y; A: E X Y; B: D E X Y; C: E F Y X; D: Y X; E: X Y; F: Y X")
   expect conflict(Hierarchy.new(), Edit { declarations }).node == "B"
 }
 
-test "a swap that's undone later is no circle, if another node has changed" {
-  var hierarchy = Hierarchy.of(declare("X; Y; A: X Y; B: Y X"))
-  expect mend(edit hierarchy, Edit { declarations: declare("C: B X Y; D: A B") }).swaps == [
-    swap_in("C", "X", "Y", "B Y X"),
-    swap_in("B", "Y", "X", "X Y"),
-    swap_in("C", "Y", "X", "B X Y"),
-  ]
+test "a swap isn't undone, even if another node has changed since" {
+  // The swaps are in C and then in B, after which only undoing one of them would help.
+  hierarchy = Hierarchy.of(declare("X; Y; A: X Y; B: Y X"))
+  expect conflict(hierarchy, Edit { declarations: declare("C: B X Y; D: A B") }).node == "C"
 }
 
-test "it's no circle to undo the caller's own swap" {
+test "two parents that the caller swapped aren't swapped again, either way" {
   var hierarchy = Hierarchy.of(declare("X; Y; A: X Y; B: A X Y"))
   there = swap_in("B", "X", "Y", "A Y X")
   back = swap_in("B", "Y", "X", "A X Y")
-  expect mend(edit hierarchy, Edit { swaps: [there, back, there] })
-    == Mended { swaps: [back], report: Report {} }
+  expect mend(edit hierarchy, Edit { swaps: [there, back, there] }).swaps
+    == [swap_in("A", "X", "Y", "Y X")]
+
+  // B ends as it started, so its swap would put nothing back.
+  changes = Edit { declarations: declare("A: X Y"), swaps: [back, there] }
+  expect conflict(hierarchy, changes).swaps[0] == back
 }
 
 fn printed(declarations: Str) -> Text {
