@@ -210,3 +210,18 @@ test "a new node has nothing to be put back" {
     report: Report { added: ["site"] },
   }
 }
+
+test "an unrelated profile's name doesn't decide which theme is changed" {
+  name = each("alice", "zoe")
+  var hierarchy =
+    themes_with("{name}: phone" + each("", "; extra; office: night dark extra compact"))
+  mended = mend(edit hierarchy, Edit { declarations: declare("bedside: night phone") })
+  expect mended.swaps == [swap_in("phone", "compact", "dark", "dark compact")]
+  expect mended.report == Report {
+    added: ["bedside"],
+    orders: [
+      reordered("{name} phone compact dark base", "{name} phone dark compact base"),
+      reordered("phone compact dark base", "phone dark compact base"),
+    ].sorted_by(change => change.node[..]),
+  }
+}

@@ -1,6 +1,7 @@
-import lineage { Declaration, Hierarchy, Problem, Swap }
+import lineage { Declaration, Edit, Hierarchy, Problem, Refusal, Swap }
+import random
 import ./model
-import ./samples { conflict_in, declare, each_random_node }
+import ./samples { add_all, conflict_in, declare, each_random_node }
 
 fn report(declarations: Str) -> Text {
   conflict = conflict_in(declare(declarations)) else panic("no conflict")
@@ -88,4 +89,26 @@ test "every suggested swap works, and none that works is missed" (seed: u64) {
       expect Hierarchy.of(with_parents(family, swap.node, swap.parents)).has(conflict.node)
     }
   })
+}
+
+fn nodes_to_swap(refusal: Refusal) -> List<Text> {
+  :problem(:conflict(found)) = refusal else panic("it isn't a conflict")
+  found.swaps.map(swap => swap.node)
+}
+
+test "the parent that's listed later gives way first, whatever the call" (seed: u64) {
+  (earlier, later) = each(("night", "phone"), ("phone", "night"))
+  five = declare("base; dark: base; compact: base") + each(
+    declare("night: dark compact; phone: compact dark"),
+    declare("phone: compact dark; night: dark compact"),
+  )
+
+  bedside = declare("bedside: {earlier} {later}")
+  var hierarchy = add_all(five), all = five + bedside, rng = random.new(seed)
+  rng.shuffle(edit all)
+  expect hierarchy.add(bedside[0]) fails added
+    and nodes_to_swap(:problem(added)) == [later, earlier]
+  expect hierarchy.preview(Edit { declarations: bedside }) fails previewed
+    and nodes_to_swap(previewed) == [later, earlier]
+  expect Hierarchy.of(all) fails built and nodes_to_swap(:problem(built)) == [later, earlier]
 }
