@@ -63,7 +63,7 @@ fn with_parents(declarations: [Declaration], name: Str, parents: [Text]) -> List
 // Tries every swap in every declaration on the model.
 fn working_swaps(declarations: [Declaration], name: Str) -> List<Swap> {
   var found = List<Swap>()
-  for _, declaration in reverse declarations {
+  for declaration in declarations {
     for at in 1..declaration.parents.size {
       var parents = declaration.parents
       parents.swap(at - 1, at)
@@ -77,11 +77,40 @@ fn working_swaps(declarations: [Declaration], name: Str) -> List<Swap> {
   found
 }
 
+// The way from a node to an ancestor that takes the latest parents, as their places from the end.
+fn latest_route(declarations: [Declaration], from: Str, to: Str) -> List<Int> {
+  var route = List<Int>(), node = Text(from)
+  while node != to {
+    parents = model.parents_of(declarations, node).reversed()
+    at = parents.find_where(each => each == to or model.ancestors_of(declarations, each).has(to))
+      else panic("it isn't an ancestor")
+    route.push(at)
+    node = parents[at]
+  }
+
+  route
+}
+
+// A swap waits for those of its node's descendants, and otherwise the later parents go first.
+fn in_sequence(declarations: [Declaration], name: Str, swaps: [Swap]) -> List<Swap> {
+  var left = swaps.sorted_by(swap => {
+    (latest_route(declarations, name, swap.node), swap.parents.reversed().find(swap.first) else 0)
+  })
+
+  List.filled_by(swaps.size, _ => {
+    at = left.find_where(swap => {
+      not left.any(other => model.ancestors_of(declarations, other.node).has(swap.node))
+    }) else panic("there's a cycle")
+
+    left.remove(at)
+  })
+}
+
 test "every suggested swap works, and none that works is missed" (seed: u64) {
   each_random_node(seed, (accepted, declaration) => {
     all = accepted + [declaration]
     conflict = conflict_in(all) else return
-    expect conflict.swaps == working_swaps(all, conflict.node)
+    expect conflict.swaps == in_sequence(all, conflict.node, working_swaps(all, conflict.node))
 
     ancestors = model.ancestors_of(all, conflict.node)
     family = accepted.filter(each => ancestors.has(each.name)) + [declaration]
@@ -91,9 +120,46 @@ test "every suggested swap works, and none that works is missed" (seed: u64) {
   })
 }
 
-fn nodes_to_swap(refusal: Refusal) -> List<Text> {
+fn swaps_of(refusal: Refusal) -> List<Swap> {
   :problem(:conflict(found)) = refusal else panic("it isn't a conflict")
-  found.swaps.map(swap => swap.node)
+  found.swaps
+}
+
+fn nodes_to_swap(refusal: Refusal) -> List<Text> { swaps_of(refusal).map(swap => swap.node) }
+
+test "names, other nodes and the call don't change the sequence of the swaps" (seed: u64) {
+  var rng = random.new(seed)
+  each_random_node(seed, (accepted, declaration) => {
+    conflict = conflict_in(accepted + [declaration]) else return
+    names = Map.of(accepted + [declaration], each => (each.name, "{rng.below(99)}{each.name}"))
+    expected = conflict.swaps.map(swap => Swap {
+      node: names[swap.node],
+      first: names[swap.first],
+      second: names[swap.second],
+      parents: swap.parents.map(parent => names[parent]),
+    })
+
+    ancestors = model.ancestors_of(accepted + [declaration], declaration.name)
+    kept = if rng.below(2) == 0 {
+      accepted.filter(each => ancestors.has(each.name))
+    } else {
+      accepted
+    }
+
+    var all = (kept + [declaration]).map(each => {
+      Declaration { name: names[each.name], parents: each.parents.map(parent => names[parent]) }
+    })
+
+    refused = all.pop() else panic("it was just added")
+    rng.shuffle(edit all)
+    var hierarchy = Hierarchy.of(all)
+    expect hierarchy.add(refused) fails added and swaps_of(:problem(added)) == expected
+    expect hierarchy.preview(Edit { declarations: [refused] }) fails previewed
+      and swaps_of(previewed) == expected
+
+    all.insert(rng.below(all.size + 1), refused)
+    expect Hierarchy.of(all) fails built and swaps_of(:problem(built)) == expected
+  })
 }
 
 test "the parent that's listed later gives way first, whatever the call" (seed: u64) {
