@@ -18,6 +18,7 @@ None.
 12. An edit that's accepted with mending leaves the same hierarchy, and gives the same report, as the plain edit with the returned swaps appended.
 13. An edit that's refused with mending changes nothing.
 14. Mending never puts back two parents that my edit reversed, and never exchanges the same two parents of a node twice.
+15. The sequence of a conflict's swaps depends only on how the refused node and its ancestors list their parents.
 
 ## Other rules that a user would notice
 - Names and keys are any text, even empty, and are compared byte for byte.
@@ -25,7 +26,6 @@ None.
 - `Hierarchy.of` reports a repeated name first, then an unknown or repeated parent, then a cycle, and then a conflict.
 - A node that lists itself as a parent is a cycle.
 - A conflict shows one chain, even if there are several. It passes no node twice, but needn't be the shortest.
-- The refused node's own swaps are listed first, and any node's come before those of its ancestors.
 - A refusal has no time limit, so that no working swap is left out.
 - An edit is judged by a build of the edited declarations sorted by name, which settles the choice among problems of one kind. Among an edit's own mistakes of one kind, the first that's met in its lists is reported.
 - A swap fits only if `first` is right before `second`. One that's written by hand with those two the other way round is refused.

@@ -65,6 +65,8 @@ Each `Link` of the chain says that `before` has to precede `after`, and the last
 
 Each `Swap` exchanges the neighbors `first` and `second` among the parents of its `node`, which is the refused node or one of its ancestors. Its `parents` is the new list. All the swaps that work by themselves are listed, and there may be none. A swap in an ancestor can also reorder that ancestor's other descendants, or give them a conflict, and it isn't marked if so. Preview an edit with the swap to find out.
 
+A node's swaps come before those of its ancestors, so the refused node's own are first. **In every tie, the parent that's listed later gives way first.** That is, start at the refused node and read each list of parents from its end, going through all of a parent's ancestors before you move on, and take the swap whose node you meet first. A node's own swaps go from the end of its list too. Names, other nodes and the call play no part in this, but names can still decide which of several conflicts is reported.
+
 ## Editing
 With `Edit` imported too, and the themes above:
 ```stet
@@ -187,7 +189,7 @@ These are tested by examples, and against a plain C3 on random hierarchies:
 - Which kind of `Problem` is reported when there are several, and that an edit gets the same one as a fresh build.
 - Which name an edit is refused for, when several are repeated or can't be removed.
 - That a `:merged` link appears only if the other two kinds don't explain the conflict.
-- That the swaps are listed once each, with a node's before its ancestors'.
+- That the swaps are listed once each, in the sequence that Conflicts describes, whatever the names, the other nodes or the call.
 
 The wording of the messages, reports and mended edits, which `LookupError` a wrong name gets, and that a run of `:listed` links is joined into one are tested by examples. Which loop is shown, when there are several, is tested against Stet's package `graph`.
 

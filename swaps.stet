@@ -3,6 +3,7 @@
 part proofs/swaps
 
 import ./chain { Fact, is_chain, is_true, parents_are_members }
+import ./giving_way { rank }
 import ./merge { c3_adds_nothing, c3_keeps_all, keeps_with_head }
 import ./node {
   Id, Node, has_parents_first, is_family, linearize, lists_to_merge, order_from, order_is_below,
@@ -14,7 +15,8 @@ import ./ordering { are_below, comes_before, has_no_repeats, keeps, no_order_kee
 pub data Exchange { node: Id, at: Size }
 
 // Returns each exchange that would by itself give the whole family orders, with descendants before
-// their ancestors. The family is the `ancestry` of a refused node.
+// their ancestors, and later parents before earlier ones. The family is the `ancestry` of a refused
+// node.
 pub fn find_fixes(family: [Node], chain: [Fact]) -> List<Exchange> {
   proved require is_family(family), is_chain(family, chain)
   claim every exchange in result { is_fix(family, exchange) }
@@ -40,7 +42,8 @@ pub fn find_fixes(family: [Node], chain: [Fact]) -> List<Exchange> {
   }
 
   spec unsorted = fixes
-  fixes.sort_by(exchange => (-exchange.node, exchange.at))
+  ranks = rank(family, Set.of(fixes.map(exchange => exchange.node)))
+  fixes.sort_by(exchange => (ranks[exchange.node], -exchange.at))
   prove every exchange in unsorted { fixes.has(exchange) }
   fixes
 }

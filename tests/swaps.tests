@@ -56,6 +56,21 @@ test "a tie can be broken the other way" {
     == ["in Q, list X before Y", "in P, list Y before A"]
 }
 
+test "a node gives way before its ancestors, even those that are listed later" {
+  expect swaps("X; Y; U; V: X; C: X Y; A: C U V; B: Y U; R: A B C")
+    == ["in B, list U before Y", "in A, list V before U", "in C, list Y before X"]
+}
+
+test "an ancestor only waits for a descendant that has a swap" {
+  expect swaps("X; Y; C: Y X; A: C; B: X Y; R: A B C")
+    == ["in C, list X before Y", "in B, list Y before X"]
+}
+
+test "of two swaps in one node, that of the later parents is first" {
+  expect swaps("A; B; C: A; D; E: B; P: E C D B; Q: E A; R: P Q")
+    == ["in P, list B before D", "in P, list D before C"]
+}
+
 fn with_parents(declarations: [Declaration], name: Str, parents: [Text]) -> List<Declaration> {
   declarations.map(each => if each.name == name { Declaration { name, parents } } else { each })
 }
