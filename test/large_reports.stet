@@ -1,6 +1,7 @@
 // Edits the ancestors of many profiles, with and without many keys whose suppliers stay the same.
 // Those keys may only make it a few times slower. An argument sets the number of profiles.
 import lineage { Declaration, Edit, Hierarchy, Mended, SupplierChange }
+import random
 
 data WrongAnswer { shape: Text }
 data TooSlow { shape: Text }
@@ -113,8 +114,61 @@ fn surround_an_ancestor(count: Int) {
   )
 }
 
+// The profiles extend a hub, whose four themes are shuffled, and some themes get new ancestors. The
+// further keys may be shared with the base and with profiles, but never by two nodes that change
+// places. Each profile may also have a mixin of its own among the themes, so that no two orders
+// change alike.
+fn drawn(seed: u64, count: Int, key_count: Int) -> Trial {
+  var rng = random.new(seed), names = numbered("theme", 4)
+  var base = node("base", [], numbered("base.", key_count))
+  var all: List<Declaration> = [node("hub", names)], changed = List<Declaration>()
+  for name in names {
+    keys = numbered("{name}.", key_count)
+    all.push(node(name, ["base"], keys))
+    if rng.below(2) == 0 { base.keys.extend(keys) }
+    if rng.below(3) == 0 {
+      changed.append([node(name, ["above {name}"], keys), node("above {name}", ["base"])])
+    }
+  }
+
+  all.push(base)
+  if rng.below(2) == 0 {
+    changed.append([node("top"), node("base", ["top"], base.keys)])
+  }
+
+  rng.shuffle(edit names)
+  changed.push(node("hub", names))
+
+  (has_mixins, overrides) = (rng.below(2) == 0, rng.below(2) == 0)
+  for i in 0..count {
+    theme = names[rng.below(names.size)]
+    var profile = node("profile{i}", ["hub"], if overrides { ["{theme}.{i % 1_000}"] } else { [] })
+    if has_mixins {
+      all.push(node("mixin{i}", [theme], ["own"]))
+      profile.parents.push("mixin{i}")
+    }
+
+    all.push(profile)
+  }
+
+  Trial { declarations: all, changes: Edit { declarations: changed } }
+}
+
+fn draw_edits(count: Int) {
+  for seed in 0..12 {
+    run(
+      "drawn edit {seed}",
+      key_count => drawn(u64(seed), count, key_count),
+      mended => {
+        mended.report.orders.size > count and mended.report.suppliers.is_empty()
+      },
+    )
+  }
+}
+
 fn main() {
   count = if Env.args() is [arg] { arg.to_int() else panic("it isn't a number") } else { 100_000 }
+  draw_edits(count / 10)
   swap_two_ancestors(count)
   surround_an_ancestor(count)
 }
