@@ -30,7 +30,7 @@ None.
 - An edit is judged by a build of the edited declarations sorted by name, which settles the choice among problems of one kind. Among an edit's own mistakes of one kind, the first that's met in its lists is reported.
 - A swap fits only if `first` is right before `second`. One that's written by hand with those two the other way round is refused.
 - An empty report prints nothing. An edit that changes a node's parents, but no order or suppliers, has an empty report.
-- An edit may cost a rebuild, but its report mustn't cost every node times every key when few nodes are affected.
+- An edit may cost a rebuild. Keys whose suppliers stay the same may only make its report a few times slower, however many nodes it affects, apart from the case that README.md calls slow.
 - Mending doesn't go back on a swap to try another, so it may refuse an edit that other swaps would have mended.
 - A mended edit prints its swaps without an indent. With no swaps and an empty report, it prints nothing.
 - Each try of a mended edit may cost what a plain edit does.

@@ -205,6 +205,8 @@ Every node's order is stored, so memory grows with the sum of their lengths. The
 | The same above 400 ancestors, half of which have up to 200 parents | 26 s |
 | A conflict whose chain has 1,500 `:listed` links, above 3,000 ancestors | 26 s |
 
+**A node can cost the square of its number of parents,** in a build and in each edit. If the parents share ancestors, 25,000 of them take 3 s, and 100,000 take 71 s.
+
 **Refusing a node with hundreds of ancestors can be slow.** Each swap that might help is tried, and a trial can cost as much as building all of those ancestors again. At a fifth of those sizes, each of the three conflicts takes under 0.3 s. If your declarations come from strangers, build them inside `tasks.isolated`, with a limit on CPU time and memory.
 
 **An edit or a preview builds the whole hierarchy again,** and holds both for a moment, so put changes that belong together in one edit. These times are from test/large_edits.stet. Each profile inherits 1,000 keys, and the last three rows have an argument of 5:
@@ -218,7 +220,15 @@ Every node's order is stored, so memory grows with the sum of their lengths. The
 | One node with 25,000 parents, each with a key | Its parents are reversed | 1 | 1.2 s | 1.0 s |
 | One line of descent, 10,000 deep | The last loses its key | 1 | 1.8 s | 2.6 s |
 
-For each node, the report only looks at the keys that it or an ancestor gained or lost, and at the keys of the nodes from the first to the last place where its two orders differ. So moving an ancestor that has many keys, in the orders of many nodes, does cost those nodes times those keys.
+Keys whose suppliers stay the same usually add little to a report, since nodes whose ancestors moved in the same way share the work of comparing them. These times are from test/large_reports.stet, where no supplier changes. The last row has an argument of 1000000:
+
+| Hierarchy | Edit | Without the 1,000 keys | With them |
+|-|-|-|-|
+| 100,000 profiles | Two ancestors with 1,000 keys each change places | 0.4 s | 0.3 s |
+| The same | An ancestor with 1,000 keys gets new nodes on both sides | 0.3 s | 0.3 s |
+| 10,000 profiles, each with its own mixin of 10 keys | Each mixin changes places with an ancestor that has 1,000 keys | | 5.6 s |
+
+**A report is still slow if many orders each change in their own way,** as in that last row. Only ancestors with more than eight keys count, and each different way that those are moved costs a pass over all of their keys.
 
 **Mending costs about one edit for each try,** and each swap takes a try of its own. There's at most one swap for each pair of a node's parents. These times are from test/large_mending.stet:
 

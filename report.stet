@@ -24,15 +24,16 @@ fn compare(before: Hierarchy, after: Hierarchy) -> Report {
   rekeyed = find_rekeyed(before, after)
   affected = find_affected(before, after, rekeyed)
   proof the_rest_are_unchanged(before, after, rekeyed, affected)
-  var orders = List<OrderChange>(), suppliers = List<SupplierChange>()
+  var orders = List<OrderChange>(), suppliers = List<SupplierChange>(), compared = Compared()
   for done, name in affected {
+    invariant are_compared(before, after, compared)
     invariant are_order_changes(before, after, affected[..done], orders)
 
     // The names are sorted, so each node's changes belong at the end.
     invariant are_supplier_changes(before, after, affected[..done], suppliers)
 
     if order_change(before, after, name) is some(change) { orders.push(change) }
-    changes = supplier_changes(before, after, rekeyed, name)
+    changes = supplier_changes(before, after, rekeyed, edit compared, name)
     proof one_more_node(before, after, affected[..done], suppliers, name, changes)
     suppliers.append(changes)
   }
@@ -113,20 +114,27 @@ fn find_rekeyed(before: Hierarchy, after: Hierarchy) -> Rekeyed {
   rekeyed
 }
 
+// The keys whose suppliers differ between two lists of nodes, one from before the edit and one from
+// after it. Many nodes have the same ancestors moved in the same way, so they share this work.
+type Compared = Map<(List<Text>, List<Text>), Set<Text>>
+
 fn supplier_changes(
   before: Hierarchy,
   after: Hierarchy,
   rekeyed: Rekeyed,
+  edit compared: Compared,
   node: Str,
 ) -> List<SupplierChange> {
   proved require before.ids.has(node),
     after.ids.has(node),
-    covers_key_changes(before, after, rekeyed)
+    covers_key_changes(before, after, rekeyed),
+    are_compared(before, after, compared)
   claim are_supplier_changes(before, after, [node], result)
+  claim are_compared(before, after, compared)
 
   old_order = before.known_order(node)
   new_order = after.known_order(node)
-  keys = keys_in_doubt(before, after, rekeyed, old_order, new_order)
+  keys = keys_in_doubt(before, after, rekeyed, edit compared, old_order, new_order)
   if keys.is_empty() { return [] }
   old_suppliers = before.suppliers_by_key(old_order, keys)
   new_suppliers = after.suppliers_by_key(new_order, keys)
@@ -158,42 +166,132 @@ fn keys_in_doubt(
   before: Hierarchy,
   after: Hierarchy,
   rekeyed: Rekeyed,
+  edit compared: Compared,
   old_order: [Text],
   new_order: [Text],
 ) -> Set<Text> {
   proved require before.has_all(old_order),
     after.has_all(new_order),
-    covers_key_changes(before, after, rekeyed)
+    covers_key_changes(before, after, rekeyed),
+    are_compared(before, after, compared)
   claim every key: Text {
-    result.has(key) or before.suppliers_in(old_order, key) == after.suppliers_in(new_order, key)
+    result.has(key) or supply_alike(before, after, old_order, new_order, key)
   }
 
-  head = old_order.common_prefix(new_order).size
-  tail = old_order[head..].common_suffix(new_order[head..]).size
+  claim are_compared(before, after, compared)
+
+  // Each step leaves out some of the nodes, and adds the keys that those could have changed.
   var keys = Set<Text>()
-  before.add_keys(old_order[head..old_order.size - tail], edit keys)
-  after.add_keys(new_order[head..new_order.size - tail], edit keys)
-  spec moved = keys
-  for done, name in new_order {
-    invariant every key in moved { keys.has(key) }
+  (old_middle, new_middle) =
+    without_shared_ends(before, after, rekeyed, old_order, new_order, edit keys)
+  old_large = before.without_small_nodes(old_middle, edit keys)
+  new_large = after.without_small_nodes(new_middle, edit keys)
+  moved = without_shared_ends(before, after, rekeyed, old_large, new_large, edit keys)
+  if not compared.has(moved) {
+    compared[moved] = changed_keys(before, after, moved.0, moved.1)
+  }
+
+  keys.add_all(compared[moved])
+  prove every key: Text {
+    keys.has(key) or supply_alike(before, after, moved.0, moved.1, key)
+  }
+
+  prove every key: Text {
+    keys.has(key) or supply_alike(before, after, old_large, new_large, key)
+  }
+
+  prove every key: Text {
+    keys.has(key) or supply_alike(before, after, old_middle, new_middle, key)
+  }
+
+  keys
+}
+
+// A node that's at the same end of both lists only matters for the keys that it gained or lost.
+// Only the claims need the hierarchies.
+fn without_shared_ends(
+  before: Hierarchy,
+  after: Hierarchy,
+  rekeyed: Rekeyed,
+  a: [Text],
+  b: [Text],
+  edit keys: Set<Text>,
+) -> (List<Text>, List<Text>) {
+  proved require before.has_all(a), after.has_all(b), covers_key_changes(before, after, rekeyed)
+  claim before.has_all(result.0) and after.has_all(result.1)
+  claim every key in old keys { keys.has(key) }
+  claim every key: Text {
+    if not keys.has(key) and supply_alike(before, after, result.0, result.1, key) {
+      supply_alike(before, after, a, b, key)
+    }
+  }
+
+  head = a.common_prefix(b).size
+  tail = a[head..].common_suffix(b[head..]).size
+  add_rekeyed(rekeyed, b[..head], edit keys)
+  add_rekeyed(rekeyed, b[b.size - tail..], edit keys)
+  middles: (List<Text>, List<Text>) = (a[head..a.size - tail], b[head..b.size - tail])
+  prove every key: Text {
+    if not keys.has(key) and supply_alike(before, after, middles.0, middles.1, key) {
+      supply_alike(before, after, a, b, key)
+    }
+  } by {
+    shared_ends_supply_alike(before, after, a, b, head, tail, key)
+  }
+
+  middles
+}
+
+fn add_rekeyed(rekeyed: Rekeyed, names: [Text], edit keys: Set<Text>) {
+  claim every key: Text {
+    keys.has(key) == ((old keys).has(key) or any name in names { is_rekeyed(rekeyed, name, key) })
+  }
+
+  for done, name in names {
     invariant every key: Text {
-      every each in new_order[..done] {
-        if is_rekeyed(rekeyed, each, key) { keys.has(key) }
-      }
+      keys.has(key)
+        == ((old keys).has(key) or any each in names[..done] { is_rekeyed(rekeyed, each, key) })
     }
 
     if rekeyed.get(name) is some(changed) { keys.add_all(changed) }
   }
+}
 
-  prove every key: Text {
-    if not keys.has(key) {
-      before.suppliers_in(old_order, key) == after.suppliers_in(new_order, key)
-    }
-  } by {
-    only_shared_ends_supply(before, after, old_order, new_order, head, tail, key)
+// It's cheap to doubt this many keys. The number affects only the speed.
+const few_keys = 8
+
+// Leaves out the nodes that have few keys, and doubts all of theirs. Otherwise a small ancestor of
+// each node's own would keep it from sharing the work on the large ones.
+fn Hierarchy.without_small_nodes(self, names: [Text], edit keys: Set<Text>) -> List<Text> {
+  proved require @has_all(names)
+  claim @has_all(result) and every key in old keys { keys.has(key) }
+  claim every key: Text {
+    keys.has(key) or @suppliers_in(result, key) == @suppliers_in(names, key)
   }
 
-  keys
+  var large = List<Text>()
+  for done, name in names {
+    invariant @has_all(large) and every key in old keys { keys.has(key) }
+    invariant every key: Text {
+      keys.has(key) or @suppliers_in(large, key) == @suppliers_in(names[..done], key)
+    }
+
+    if @keys_of(name).size > few_keys { large.push(name) } else { keys.add_all(@keys_of(name)) }
+  }
+
+  large
+}
+
+fn changed_keys(before: Hierarchy, after: Hierarchy, a: [Text], b: [Text]) -> Set<Text> {
+  proved require before.has_all(a), after.has_all(b)
+  claim every key: Text { result.has(key) or supply_alike(before, after, a, b, key) }
+
+  var keys = Set<Text>()
+  before.add_keys(a, edit keys)
+  after.add_keys(b, edit keys)
+  old_suppliers = before.suppliers_by_key(a, keys)
+  new_suppliers = after.suppliers_by_key(b, keys)
+  keys.filter(key => old_suppliers.get(key) != new_suppliers.get(key))
 }
 
 fn Hierarchy.add_keys(self, names: [Text], edit keys: Set<Text>) {

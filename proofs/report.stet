@@ -23,6 +23,18 @@ spec fn covers_key_changes(before: Hierarchy, after: Hierarchy, rekeyed: Rekeyed
   every name: Text { covers_node(before, after, rekeyed, name) }
 }
 
+spec fn supply_alike(before: Hierarchy, after: Hierarchy, a: [Text], b: [Text], key: Str) -> Bool {
+  before.suppliers_in(a, key) == after.suppliers_in(b, key)
+}
+
+spec fn are_compared(before: Hierarchy, after: Hierarchy, compared: Compared) -> Bool {
+  every lists, keys in compared {
+    every key: Text {
+      keys.has(key) or supply_alike(before, after, lists.0, lists.1, key)
+    }
+  }
+}
+
 spec fn may_differ(before: Hierarchy, after: Hierarchy, rekeyed: Rekeyed, name: Str) -> Bool {
   before.ids.has(name)
     and after.ids.has(name)
@@ -79,8 +91,9 @@ proof fn same_suppliers(before: Hierarchy, after: Hierarchy, names: [Text], key:
   claim before.suppliers_in(names, key) == after.suppliers_in(names, key)
 }
 
-// A key has the same suppliers if none of them is where the orders differ, or gained or lost it.
-proof fn only_shared_ends_supply(
+// A key has the same suppliers if it does where the lists differ, and no other node gained or lost
+// it.
+proof fn shared_ends_supply_alike(
   before: Hierarchy,
   after: Hierarchy,
   a: [Text],
@@ -91,23 +104,23 @@ proof fn only_shared_ends_supply(
 ) {
   require head >= 0, tail >= 0, head + tail <= a.size, head + tail <= b.size
   require a[..head] == b[..head], a[a.size - tail..] == b[b.size - tail..]
-  require every name in a[head..a.size - tail] { not before.has_key(name, key) }
-  require every name in b[head..b.size - tail] { not after.has_key(name, key) }
+  require supply_alike(before, after, a[head..a.size - tail], b[head..b.size - tail], key)
   require every name in b[..head] { before.has_key(name, key) == after.has_key(name, key) }
   require every name in b[b.size - tail..] { before.has_key(name, key) == after.has_key(name, key) }
-  claim before.suppliers_in(a, key) == after.suppliers_in(b, key)
+  claim supply_alike(before, after, a, b, key)
 
-  skip_middle(before, a, head, a.size - tail, key)
-  skip_middle(after, b, head, b.size - tail, key)  // Now only the two ends are left in each.
+  split_in_three(before, a, head, a.size - tail, key)
+  split_in_three(after, b, head, b.size - tail, key)
   same_suppliers(before, after, b[..head], key)
   same_suppliers(before, after, b[b.size - tail..], key)
 }
 
-proof fn skip_middle(hierarchy: Hierarchy, order: [Text], start: Int, end: Int, key: Str) {
+proof fn split_in_three(hierarchy: Hierarchy, order: [Text], start: Int, end: Int, key: Str) {
   require 0 <= start <= end <= order.size
-  require every name in order[start..end] { not hierarchy.has_key(name, key) }
   claim hierarchy.suppliers_in(order, key)
-    == hierarchy.suppliers_in(order[..start], key) + hierarchy.suppliers_in(order[end..], key)
+    == hierarchy.suppliers_in(order[..start], key)
+      + hierarchy.suppliers_in(order[start..end], key)
+      + hierarchy.suppliers_in(order[end..], key)
 }
 
 proof fn one_more_node(

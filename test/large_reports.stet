@@ -166,9 +166,28 @@ fn draw_edits(count: Int) {
   }
 }
 
+// This is still slow, so it's only timed. Each profile has its own mixin of more than a few keys,
+// which changes places with a large theme.
+fn move_many_mixins(count: Int) {
+  var trial = bedside(0, 1_000, [])
+  for i in 0..count {
+    trial.declarations.push(node("mixin{i}", ["dark"], numbered("own.", 10)))
+    trial.declarations.push(node("profile{i}", ["phone", "mixin{i}"]))
+  }
+
+  shape = "{count} mixins moved"
+  (mended, taken) = timed(trial)
+  if not is_swap_in_phone(mended, count) or not mended.report.suppliers.is_empty() {
+    fail WrongAnswer { shape }
+  }
+
+  Console.print("{shape}: {taken}")
+}
+
 fn main() {
   count = if Env.args() is [arg] { arg.to_int() else panic("it isn't a number") } else { 100_000 }
   draw_edits(count / 10)
   swap_two_ancestors(count)
   surround_an_ancestor(count)
+  move_many_mixins(count / 100)
 }

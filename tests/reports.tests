@@ -1,6 +1,8 @@
 // What an accepted edit reports.
-import lineage { Edit, Hierarchy, OrderChange, Report, SupplierChange, Swap }
-import ./samples { declare, themes, words }
+import lineage { Declaration, Edit, Hierarchy, OrderChange, Report, SupplierChange, Swap }
+import random
+import ./model
+import ./samples { declare, each_random_node, themes, words }
 
 // The report on an edit, which has to match its preview.
 fn report(hierarchy: Hierarchy, changes: Edit) -> Report {
@@ -113,4 +115,30 @@ test "names are reported in sorted order" {
     order of x: from [x] to [x, é]
     order of y: from [y] to [y, é]
     """
+}
+
+// Nodes with many keys are compared in another way from those with few, and that work is shared.
+test "nodes with any number of keys are reported as the model says" (seed: u64) {
+  var rng = random.new(seed), before = List<Declaration>()
+  each_random_node(seed, (accepted, _) => { before = copy accepted })
+  for edit node in before {
+    node.keys = List.filled_by(rng.below(20), _ => "k{rng.below(80)}")
+  }
+
+  var after = before
+  for _ in 0..6 {
+    var changed = after
+    at = rng.below(changed.size)
+    match rng.below(4) {
+      0 => changed[at].keys.truncate(rng.below(12))
+      1 => changed[at].keys.push("k{rng.below(80)}")
+      2 => changed[at].parents.push_unique(before[rng.below(6)].name)
+      else => rng.shuffle(edit changed[at].parents)
+    }
+
+    if model.first_fault(changed) is none { after = changed }
+  }
+
+  expect report(Hierarchy.of(before), Edit { declarations: after }) == model.report(before, after)
+  expect report(Hierarchy.of(after), Edit { declarations: before }) == model.report(after, before)
 }
