@@ -1,7 +1,8 @@
 # Notes
 
 ## Open questions about the spec
-None.
+- Do U+2028 and U+2029, the line and paragraph separators, count as control characters? Unicode says not, but many programs start a new line at one, so rule 11 wins, and they're quoted and escaped. Direction marks print as they are.
+- Does "the parent that's listed later gives way first" also cover two swaps in one node? It's taken to, so the later pair is first.
 
 ## Rules that must always hold
 1. A node is consulted before its parents, and they're consulted in the order that I declared.
@@ -14,7 +15,7 @@ None.
 8. My declarations are refused only for a problem that they really have. Otherwise I get just the nodes that I declared.
 9. A mistake in my declarations never crashes my program, or sends it into an endless loop.
 10. After any edits and additions, I read back just what I last declared or swapped, and every answer, a node's parents included, is what a fresh build of that gives. A refused edit changes nothing.
-11. An edit's report misses no changed order or suppliers, and lists nothing that stayed the same.
+11. An edit's report misses no changed order or suppliers, lists nothing that stayed the same, and prints one line for each entry.
 12. An edit that's accepted with mending leaves the same hierarchy, and gives the same report, as the plain edit with the returned swaps appended.
 13. An edit that's refused with mending changes nothing.
 14. Mending never puts back two parents that my edit reversed, and never exchanges the same two parents of a node twice.

@@ -55,6 +55,8 @@ The last three return none if there's nobody. A name that isn't declared, or an 
 
 Building fails with a `Problem`, which is `:duplicate_node`, `:unknown_parent`, `:duplicate_parent`, `:cycle` or `:conflict`. Each prints as a message.
 
+Wherever a name or a key is printed, it's put in double quotes if it's empty, or has a control character or one of Unicode's two line and paragraph separators. Between the quotes, a line break is `\n`, a quote is `\"`, a backslash is `\\`, and the rest of those characters are written like `\u{1b}`. So no name can add a line to a report. The data always has names and keys just as you gave them.
+
 ## Conflicts
 A `Conflict` has the refused `node`, a `chain` and `swaps`.
 
@@ -190,6 +192,8 @@ These are tested by examples, and against a plain C3 on random hierarchies:
 - Which name an edit is refused for, when several are repeated or can't be removed.
 - That a `:merged` link appears only if the other two kinds don't explain the conflict.
 - That the swaps are listed once each, in the sequence that Conflicts describes, whatever the names, the other nodes or the call.
+
+That names and keys are quoted as they should be, and add no lines, is tested on every kind of message with random names. That keys don't slow a report down is timed on random edits.
 
 The wording of the messages, reports and mended edits, which `LookupError` a wrong name gets, and that a run of `:listed` links is joined into one are tested by examples. Which loop is shown, when there are several, is tested against Stet's package `graph`.
 

@@ -5,6 +5,7 @@ part proofs/conflict
 import ./chain { Fact, find_chain, first_parent_with, is_chain, is_true, parents_are_members }
 import ./declared { declares, has_order, is_declared, order_is_as_declared, order_of, parents_of }
 import ./lineage { Declaration }
+import ./names { shown }
 import ./node {
   Id, Node, is_family, lists_to_merge, names_of, order_from, order_is_merged, order_is_stored,
   parent_lists,
@@ -112,26 +113,32 @@ fn swap_for(family: [Node], exchange: Exchange) -> Swap {
 Link is Shown {
   fn text(self) -> Text {
     because = match @reason {
-      :extends => "extends {@after}"
-      :listed => "lists {@before} before {@after}"
+      :extends => "extends {shown(@after)}"
+      :listed => "lists {shown(@before)} before {shown(@after)}"
       :merged(first, second) => "lists {route(first, @before)} before {route(second, @after)}"
     }
 
-    "{@before} comes before {@after}, because {@declared_by} {because}"
+    "{shown(@before)} comes before {shown(@after)}, because {shown(@declared_by)} {because}"
   }
 }
 
 fn route(parent: Str, ancestor: Str) -> Text {
-  if parent == ancestor { parent } else { "{parent} (which brings in {ancestor})" }
+  if parent == ancestor {
+    shown(parent)
+  } else {
+    "{shown(parent)} (which brings in {shown(ancestor)})"
+  }
 }
 
 Swap is Shown {
-  fn text(self) -> Text { "in {@node}, list {@second} before {@first}" }
+  fn text(self) -> Text {
+    "in {shown(@node)}, list {shown(@second)} before {shown(@first)}"
+  }
 }
 
 Conflict is Shown {
   fn text(self) -> Text {
-    var text = "{@node} has no lookup order, since these can't all hold:"
+    var text = "{shown(@node)} has no lookup order, since these can't all hold:"
     for link in @chain { text.add("\n  {link}") }
     text.add(match @swaps.size {
       0 => "\nNo single swap of neighboring parents resolves it."

@@ -5,6 +5,7 @@ part proofs/edits
 import ./conflict { Conflict, Swap, resolves, with_swap }
 import ./declared { has_order, have_different_names, is_declared, is_sorted_by_name, parents_of }
 import ./lineage { Declaration, Problem, is_real }
+import ./names { shown }
 import ./ordering { comes_before, has_no_repeats, has_twice, swapped }
 
 // Changes that are made together, and judged only by their end result.
@@ -31,10 +32,11 @@ pub type Refusal =
 Refusal is Shown {
   fn text(self) -> Text {
     match self {
-      :named_twice(name) => "{name} appears twice in the edit"
-      :unknown_removal(name) => "{name} can't be removed, since it isn't declared"
-      :swap_without_node(swap) => "can't swap parents in {swap.node}, since it isn't declared"
-      :unfit_swap(swap) => "a swap doesn't fit the parents of {swap.node}: {swap}"
+      :named_twice(name) => "{shown(name)} appears twice in the edit"
+      :unknown_removal(name) => "{shown(name)} can't be removed, since it isn't declared"
+      :swap_without_node(swap) =>
+        "can't swap parents in {shown(swap.node)}, since it isn't declared"
+      :unfit_swap(swap) => "a swap doesn't fit the parents of {shown(swap.node)}: {swap}"
       :problem(problem) => "{problem}"
     }
   }

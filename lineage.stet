@@ -18,6 +18,7 @@ import ./edits {
   is_first_fault, is_rearrangement, other_pairs_keep_their_sequence, swaps_only_rearrange,
 }
 import ./merge { keeps_all }
+import ./names { all_shown, shown }
 import ./node {
   Id, Node, ancestry, has_no_repeated_ids, is_sound, linearize, lists_to_merge, names_of,
   order_is_stored, parent_lists, stays_sound,
@@ -49,10 +50,11 @@ pub type Problem =
 Problem is Shown {
   fn text(self) -> Text {
     match self {
-      :duplicate_node(name) => "{name} is declared twice"
-      :unknown_parent(node, parent) => "{node} extends {parent}, which isn't declared"
-      :duplicate_parent(node, parent) => "{node} lists {parent} twice"
-      :cycle(names) => "a node is its own ancestor: {(names + names.first_items(1)).join(" -> ")}"
+      :duplicate_node(name) => "{shown(name)} is declared twice"
+      :unknown_parent(node, parent) => "{shown(node)} extends {shown(parent)}, which isn't declared"
+      :duplicate_parent(node, parent) => "{shown(node)} lists {shown(parent)} twice"
+      :cycle(names) =>
+        "a node is its own ancestor: {all_shown(names + names.first_items(1), " -> ")}"
       :conflict(report) => "{report}"
     }
   }
@@ -64,8 +66,8 @@ pub type LookupError = unknown_node(Text) | not_in_order(node: Text, other: Text
 LookupError is Shown {
   fn text(self) -> Text {
     match self {
-      :unknown_node(name) => "{name} isn't declared"
-      :not_in_order(node, other) => "{other} isn't in the lookup order of {node}"
+      :unknown_node(name) => "{shown(name)} isn't declared"
+      :not_in_order(node, other) => "{shown(other)} isn't in the lookup order of {shown(node)}"
     }
   }
 }

@@ -367,8 +367,8 @@ fn Hierarchy.known_order(self, name: Str) -> List<Text> {
 // One line for each entry, so an empty report has no text.
 Report is Shown {
   fn text(self) -> Text {
-    lines = @added.map(name => "added {name}")
-      + @removed.map(name => "removed {name}")
+    lines = @added.map(name => "added {shown(name)}")
+      + @removed.map(name => "removed {shown(name)}")
       + @orders.map(change => "{change}")
       + @suppliers.map(change => "{change}")
     lines.join("\n")
@@ -377,18 +377,18 @@ Report is Shown {
 
 OrderChange is Shown {
   fn text(self) -> Text {
-    "order of {@node}: from {listed(@before)} to {listed(@after)}"
+    "order of {shown(@node)}: from {listed(@before)} to {listed(@after)}"
   }
 }
 
 SupplierChange is Shown {
   fn text(self) -> Text {
-    "suppliers of {@key} for {@node}: from {listed(@before)} to {listed(@after)}"
+    "suppliers of {shown(@key)} for {shown(@node)}: from {listed(@before)} to {listed(@after)}"
   }
 }
 
 fn listed(names: [Text]) -> Text {
-  if names.is_empty() { "none" } else { "[{names.join(", ")}]" }
+  if names.is_empty() { "none" } else { "[{all_shown(names, ", ")}]" }
 }
 
 // The claims about reports are written in these terms.
