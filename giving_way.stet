@@ -26,6 +26,7 @@ pub fn rank(family: [Node], chosen: Set<Id>) -> List<Int> {
   // The refused node has no order, but it's met first.
   var ranks = List.filled(family.size, 0)
   while waiting.find_where(id => descendants.get(id)?.is_empty() else true) is some(at) {
+    // Without this, an importer couldn't prove its `must not panic`.
     invariant are_below(waiting, family.size) and ranks.size == family.size
     decreases waiting.size
 

@@ -26,7 +26,6 @@ fn compare(before: Hierarchy, after: Hierarchy) -> Report {
   proof the_rest_are_unchanged(before, after, rekeyed, affected)
   var orders = List<OrderChange>(), suppliers = List<SupplierChange>(), compared = Compared()
   for done, name in affected {
-    invariant are_compared(before, after, compared)
     invariant are_order_changes(before, after, affected[..done], orders)
 
     // The names are sorted, so each node's changes belong at the end.

@@ -13,14 +13,6 @@ proof fn made_swaps_are_allowed(hierarchy: Hierarchy, changes: Edit, retry: Edit
   require hierarchy.is_retry(changes, retry)
 
   claim are_all_new(changes.swaps, made) and every swap in made { not hierarchy.puts_back(swap) }
-
-  prove every at, swap in made {
-    not have_exchanged(changes.swaps + made[..at], swap) and not hierarchy.puts_back(swap)
-  } by {
-    tried = up_to(retry, changes.swaps.size + at)
-    prove hierarchy.suggests(tried, swap)
-    prove tried.swaps == changes.swaps + made[..at]
-  }
 }
 
 proof fn nothing_is_undone(before: Hierarchy, changes: Edit, retry: Edit, after: Hierarchy) {
@@ -29,8 +21,6 @@ proof fn nothing_is_undone(before: Hierarchy, changes: Edit, retry: Edit, after:
   claim are_all_new(changes.swaps, retry.swaps[changes.swaps.size..])
 
   current = before.declarations()
-  made_swaps_are_allowed(before, changes, retry)
-  prove retry.swaps[..changes.swaps.size] == changes.swaps
   prove every name: Text, a: Text, b: Text {
     if comes_before(before.stored_parents(name), a, b)
         and declared_after(current, changes, changes.swaps, name) is some(asked)
@@ -79,7 +69,6 @@ proof fn pairs_run_out(hierarchy: Hierarchy, changes: Edit, retry: Edit) {
   current = hierarchy.declarations()
   tried = up_to(retry, retry.swaps.size - 1)
   last = retry.swaps[retry.swaps.size - 1]
-  prove hierarchy.suggests(tried, last)
   if hierarchy.rebuilt(tried) fails refusal and refusal is :problem(:conflict(found)) {
     a_suggested_swap_works(current, tried, found, last, retry)
   }

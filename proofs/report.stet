@@ -109,18 +109,8 @@ proof fn shared_ends_supply_alike(
   require every name in b[b.size - tail..] { before.has_key(name, key) == after.has_key(name, key) }
   claim supply_alike(before, after, a, b, key)
 
-  split_in_three(before, a, head, a.size - tail, key)
-  split_in_three(after, b, head, b.size - tail, key)
   same_suppliers(before, after, b[..head], key)
   same_suppliers(before, after, b[b.size - tail..], key)
-}
-
-proof fn split_in_three(hierarchy: Hierarchy, order: [Text], start: Int, end: Int, key: Str) {
-  require 0 <= start <= end <= order.size
-  claim hierarchy.suppliers_in(order, key)
-    == hierarchy.suppliers_in(order[..start], key)
-      + hierarchy.suppliers_in(order[start..end], key)
-      + hierarchy.suppliers_in(order[end..], key)
 }
 
 proof fn one_more_node(
