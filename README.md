@@ -178,7 +178,7 @@ For every edit with mending:
 No call panics, and that includes printing a problem, a refusal, a report or a mended edit. Building, editing, mending, reading back and lookups always end. So a program with `must not panic` or `must terminate` can use the package, which slow/strict_caller.sh checks.
 
 ### Where the proofs stop
-- A call is proved to end, but not to end soon, or to fit in memory. A refusal or a report can take minutes, in the cases that Size warns of.
+- A call is proved to end, but not to end soon, or to fit in memory. A refusal or a report can take minutes, in the cases that Size warns of, and so can mending, if a large hierarchy needs many swaps.
 - It isn't proved which conflict is reported when there are several, or which of its swaps is listed first. Those decide which nodes mending changes.
 - Mending may still swap two parents of a node that the edit declares, if the node is new, one of the two is new to it, or you left them in the sequence that they had. Read its `swaps` to find out.
 - A swap is only proved to help the refused node and its ancestors. An edit that makes it may still be refused for another node's conflict.

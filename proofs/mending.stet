@@ -1,5 +1,11 @@
 part of lineage
 
+// The parents that the claims on mending speak of are the ones that `parents` gives.
+pub proof fn parents_answers_as_stored(hierarchy: Hierarchy, name: Str) {
+  require hierarchy.has(name)
+  claim hierarchy.parents(name) == hierarchy.stored_parents(name)
+}
+
 proof fn one_more_try(hierarchy: Hierarchy, changes: Edit, tried: Edit, retry: Edit) {
   require hierarchy.is_retry(changes, tried), is_longer(tried, retry)
   require retry.swaps.size == tried.swaps.size + 1,
