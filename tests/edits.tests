@@ -1,27 +1,7 @@
 // What an edit does to a hierarchy, and when it's refused.
-import lineage { Conflict, Edit, Hierarchy, Refusal }
+import lineage { Edit, Hierarchy, Refusal }
+import ./checks { as_conflict, refusal }
 import ./samples { declare, swap_in, themes }
-
-// The refusal of an edit, which has to match its preview and leave the hierarchy as it was.
-fn refusal(hierarchy: Hierarchy, changes: Edit) -> Refusal {
-  var edited = copy hierarchy
-  _ = edited.apply(changes) catch refused {
-    expect edited == hierarchy
-    _ = hierarchy.preview(changes) catch previewed {
-      expect previewed == refused
-      return refused
-    }
-
-    panic("its preview was accepted")
-  }
-
-  panic("it was accepted")
-}
-
-fn conflict(hierarchy: Hierarchy, changes: Edit) -> Conflict {
-  :problem(:conflict(found)) = refusal(hierarchy, changes) else panic("it isn't a conflict")
-  found
-}
 
 test "a redeclared node has its parents and keys replaced, and keeps its children" {
   var hierarchy = themes()
@@ -74,7 +54,7 @@ test "a repeated name is refused first, then an unknown removal, and then a prob
 test "a suggested swap resolves the conflict, and then no longer fits" {
   var hierarchy = themes()
   declarations = declare("bedside: night phone")
-  found = conflict(hierarchy, Edit { declarations })
+  found = as_conflict(refusal(hierarchy, Edit { declarations }))
   expect found.node == "bedside" and found.swaps.map(each => each.node) == ["phone", "night"]
 
   swaps = found.swaps[..1]
@@ -86,7 +66,7 @@ test "a suggested swap resolves the conflict, and then no longer fits" {
 test "a conflict may be in a descendant that the edit doesn't mention" {
   var hierarchy = themes()
   declarations = declare("dark: compact / color")
-  found = conflict(hierarchy, Edit { declarations })
+  found = as_conflict(refusal(hierarchy, Edit { declarations }))
   expect "{found}" == """
     phone has no lookup order, since these can't all hold:
       compact comes before dark, because phone lists compact before dark
@@ -102,9 +82,9 @@ test "a conflict may be in a descendant that the edit doesn't mention" {
 test "a preview shows that a swap would break another node" {
   hierarchy = Hierarchy.of(declare("X; Y; A: X Y; B: Y X; D: B Y X"))
   declarations = declare("C: A B")
-  swaps = conflict(hierarchy, Edit { declarations }).swaps
+  swaps = as_conflict(refusal(hierarchy, Edit { declarations })).swaps
   expect swaps.map(each => each.node) == ["B", "A"]
-  expect conflict(hierarchy, Edit { declarations, swaps: swaps[..1] }).node == "D"
+  expect as_conflict(refusal(hierarchy, Edit { declarations, swaps: swaps[..1] })).node == "D"
   expect "{hierarchy.preview(Edit { declarations, swaps: swaps[1..] })}"
     == "added C\norder of A: from [A, X, Y] to [A, Y, X]"
 }

@@ -1,6 +1,7 @@
 // Random histories of edits with mending, compared with a caller who makes the swaps by hand.
-import lineage { Declaration, Edit, Hierarchy, Mended, Refusal, Swap }
+import lineage { Declaration, Edit, Hierarchy, Mended, Swap }
 import random { Rng }
+import ./checks { refusal_with_mending }
 import ./model
 import ./samples { conflict_in, declare }
 
@@ -59,11 +60,6 @@ fn by_hand(current: [Declaration], changes: Edit) -> (Ending, List<Swap>) {
   }
 }
 
-fn plain_refusal(hierarchy: Hierarchy, changes: Edit) -> Refusal {
-  _ = hierarchy.preview(changes) catch refusal { return refusal }
-  panic("it was accepted without mending")
-}
-
 // Whichever swaps were chosen, none of them took back a part of the edit or repeated another.
 fn check_nothing_undone(current: [Declaration], changes: Edit, made: [Swap]) {
   asked = model.edited(current, changes)
@@ -100,9 +96,7 @@ fn check_history(seed: u64) -> List<(Ending, Int)> {
       expect hierarchy.apply_with_mending(changes) == mended
       current = after
     } else {
-      plain = plain_refusal(hierarchy, changes)
-      expect hierarchy.preview_with_mending(changes) fails previewed and previewed == plain
-      expect hierarchy.apply_with_mending(changes) fails refused and refused == plain
+      _ = refusal_with_mending(hierarchy, changes)
     }
 
     expect hierarchy == Hierarchy.of(current)

@@ -1,35 +1,7 @@
 // Edits that make the suggested swaps for the caller.
-import lineage { Conflict, Edit, Hierarchy, Mended, OrderChange, Refusal, Report, SupplierChange }
+import lineage { Edit, Hierarchy, Mended, OrderChange, Report, SupplierChange }
+import ./checks { as_conflict, mend, refusal_with_mending }
 import ./samples { declare, swap_in, themes, words }
-
-// Makes an edit that has to match its preview, and the plain edit with the swaps appended.
-fn mend(edit hierarchy: Hierarchy, changes: Edit) -> Mended {
-  var plain = copy hierarchy
-  previewed = hierarchy.preview_with_mending(changes)
-  mended = hierarchy.apply_with_mending(changes)
-  expect mended == previewed
-  expect plain.apply(Edit { ..changes, swaps: changes.swaps + mended.swaps }) == mended.report
-  expect hierarchy == plain
-  mended
-}
-
-// The refusal of an edit, which has to be the same with mending, and then change nothing.
-fn refusal(hierarchy: Hierarchy, changes: Edit) -> Refusal {
-  _ = hierarchy.preview(changes) catch plain {
-    var edited = copy hierarchy
-    expect edited.preview_with_mending(changes) fails previewed and previewed == plain
-    expect edited.apply_with_mending(changes) fails refused and refused == plain
-    expect edited == hierarchy
-    return plain
-  }
-
-  panic("it was accepted without mending")
-}
-
-fn conflict(hierarchy: Hierarchy, changes: Edit) -> Conflict {
-  :problem(:conflict(found)) = refusal(hierarchy, changes) else panic("it isn't a conflict")
-  found
-}
 
 fn reordered(before: Str, after: Str) -> OrderChange {
   OrderChange { node: words(before)[0], before: words(before), after: words(after) }
@@ -88,24 +60,25 @@ test "a conflict that a swap causes is mended too" {
 }
 
 test "a conflict with no swaps is refused" {
-  found = conflict(themes(), Edit { declarations: declare("site: base dark compact") })
+  changes = Edit { declarations: declare("site: base dark compact") }
+  found = as_conflict(refusal_with_mending(themes(), changes))
   expect found.node == "site" and found.swaps.is_empty()
 }
 
 test "the refusal is that of the first try" {
   declarations = declare("bedside: night phone; site: base dark compact")
-  found = conflict(themes(), Edit { declarations })
+  found = as_conflict(refusal_with_mending(themes(), Edit { declarations }))
   expect found.node == "bedside" and found.swaps.map(each => each.node) == ["phone", "night"]
 }
 
 test "any other refusal is left as it is" {
-  expect refusal(themes(), Edit { removals: ["dark"] })
+  expect refusal_with_mending(themes(), Edit { removals: ["dark"] })
     == :problem(:unknown_parent("night", "dark"))
-  expect refusal(themes(), Edit { removals: ["ghost"] }) == :unknown_removal("ghost")
+  expect refusal_with_mending(themes(), Edit { removals: ["ghost"] }) == :unknown_removal("ghost")
 
   stale = swap_in("phone", "dark", "compact", "compact dark")
   changes = Edit { declarations: declare("bedside: night phone"), swaps: [stale] }
-  expect refusal(themes(), changes) == :unfit_swap(stale)
+  expect refusal_with_mending(themes(), changes) == :unfit_swap(stale)
 }
 
 test "two nodes don't swap a shared ancestor back and forth" {
@@ -117,13 +90,14 @@ test "two nodes don't swap a shared ancestor back and forth" {
 
 test "an edit is refused once its swaps are used up, however many were made" {
   declarations = declare("X; Y; A: E X Y; B: D E X Y; C: E F Y X; D: Y X; E: X Y; F: Y X")
-  expect conflict(Hierarchy.new(), Edit { declarations }).node == "B"
+  expect as_conflict(refusal_with_mending(Hierarchy.new(), Edit { declarations })).node == "B"
 }
 
 test "a swap isn't undone, even if another node has changed since" {
   // The swaps are in C and then in B, after which only undoing one of them would help.
   hierarchy = Hierarchy.of(declare("X; Y; A: X Y; B: Y X"))
-  expect conflict(hierarchy, Edit { declarations: declare("C: B X Y; D: A B") }).node == "C"
+  changes = Edit { declarations: declare("C: B X Y; D: A B") }
+  expect as_conflict(refusal_with_mending(hierarchy, changes)).node == "C"
 }
 
 test "two parents that the caller swapped aren't swapped again, either way" {
@@ -135,7 +109,7 @@ test "two parents that the caller swapped aren't swapped again, either way" {
 
   // B ends as it started, so its swap would put nothing back.
   changes = Edit { declarations: declare("A: X Y"), swaps: [back, there] }
-  expect conflict(hierarchy, changes).swaps[0] == back
+  expect as_conflict(refusal_with_mending(hierarchy, changes)).swaps[0] == back
 }
 
 fn printed(declarations: Str) -> Text {
@@ -192,14 +166,15 @@ test "a swap that would take back the caller's change is passed over" {
 
 test "an edit is refused if the only swap would take it back" {
   hierarchy = themes_with("extra; office: night dark extra compact")
-  found = conflict(hierarchy, Edit { declarations: declare("night: compact dark") })
+  changes = Edit { declarations: declare("night: compact dark") }
+  found = as_conflict(refusal_with_mending(hierarchy, changes))
   expect found.node == "office"
   expect found.swaps == [swap_in("night", "compact", "dark", "dark compact")]
 }
 
 test "two parents aren't put back, even if they weren't neighbors" {
   hierarchy = Hierarchy.of(declare("X; M; Y; A: X M Y; B: A X M Y"))
-  found = conflict(hierarchy, Edit { declarations: declare("A: Y X") })
+  found = as_conflict(refusal_with_mending(hierarchy, Edit { declarations: declare("A: Y X") }))
   expect found.swaps == [swap_in("A", "Y", "X", "X Y")]
 }
 

@@ -1,17 +1,9 @@
 // What an accepted edit reports.
 import lineage { Declaration, Edit, Hierarchy, OrderChange, Report, SupplierChange, Swap }
 import random
+import ./checks { report }
 import ./model
 import ./samples { declare, each_random_node, themes, words }
-
-// The report on an edit, which has to match its preview.
-fn report(hierarchy: Hierarchy, changes: Edit) -> Report {
-  var edited = copy hierarchy
-  previewed = edited.preview(changes)
-  expect edited == hierarchy
-  expect edited.apply(changes) == previewed
-  previewed
-}
 
 fn reordered(node: Str, before: Str, after: Str) -> OrderChange {
   OrderChange { node, before: words(before), after: words(after) }

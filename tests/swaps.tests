@@ -1,5 +1,6 @@
 import lineage { Declaration, Edit, Hierarchy, Problem, Refusal, Swap }
 import random
+import ./checks { as_conflict }
 import ./model
 import ./samples { add_all, conflict_in, declare, each_random_node }
 
@@ -135,10 +136,7 @@ test "every suggested swap works, and none that works is missed" (seed: u64) {
   })
 }
 
-fn swaps_of(refusal: Refusal) -> List<Swap> {
-  :problem(:conflict(found)) = refusal else panic("it isn't a conflict")
-  found.swaps
-}
+fn swaps_of(refusal: Refusal) -> List<Swap> { as_conflict(refusal).swaps }
 
 fn nodes_to_swap(refusal: Refusal) -> List<Text> { swaps_of(refusal).map(swap => swap.node) }
 
