@@ -58,18 +58,14 @@ test "a node that only inherited an order isn't blamed for it" {
   ]
 }
 
-fn is_listed_before(list: [Text], first: Str, second: Str) -> Bool {
-  list.find(first) is some(at) and list[at + 1..].has(second)
-}
-
 fn is_true(declarations: [Declaration], link: Link) -> Bool {
   parents = model.parents_of(declarations, link.declared_by)
   match link.reason {
     :extends => link.declared_by == link.before and parents.has(link.after)
-    :listed => is_listed_before(parents, link.before, link.after)
+    :listed => model.lists_before(declarations, link.declared_by, link.before, link.after)
     :merged(first, second) => {
       order = known_order(declarations, link.declared_by)
-      is_listed_before(parents, first, second)
+      model.lists_before(declarations, link.declared_by, first, second)
         and order.find(link.before) is some(at)
         and order.get(at + 1) == link.after
         and not parents.any(parent => {

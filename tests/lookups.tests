@@ -3,7 +3,8 @@ import random
 import ./model
 import ./samples { each_random_node }
 
-fn themes() -> Hierarchy {
+// Unlike the sample themes, these have a key that night supplies itself and its first parent lacks.
+fn font_themes() -> Hierarchy {
   Hierarchy.of([
     Declaration { name: "base", keys: ["color", "font", "margin"] },
     Declaration { name: "dark", parents: ["base"], keys: ["color"] },
@@ -13,30 +14,33 @@ fn themes() -> Hierarchy {
 }
 
 test "a key comes from the first node in the order that has it" {
-  expect themes().supplier("night", "font") == "night"
-  expect themes().supplier("night", "color") == "dark"
-  expect themes().supplier("night", "margin") == "compact"
-  expect themes().supplier("night", "border") is none
+  expect font_themes().supplier("night", "font") == "night"
+  expect font_themes().supplier("night", "color") == "dark"
+  expect font_themes().supplier("night", "margin") == "compact"
+  expect font_themes().supplier("night", "border") is none
 }
 
 test "who comes next depends on whose order it is" {
-  expect themes().next("dark", after: "dark") == "base"
-  expect themes().next("night", after: "dark") == "compact"
-  expect themes().next("night", after: "base") is none
+  expect font_themes().next("dark", after: "dark") == "base"
+  expect font_themes().next("night", after: "dark") == "compact"
+  expect font_themes().next("night", after: "base") is none
 }
 
 test "the next supplier skips the nodes that lack the key" {
-  expect themes().next_supplier("night", "font", after: "night") == "compact"
-  expect themes().next_supplier("night", "font", after: "dark") == "compact"
-  expect themes().next_supplier("night", "font", after: "compact") == "base"
-  expect themes().next_supplier("night", "font", after: "base") is none
+  expect font_themes().next_supplier("night", "font", after: "night") == "compact"
+  expect font_themes().next_supplier("night", "font", after: "dark") == "compact"
+  expect font_themes().next_supplier("night", "font", after: "compact") == "base"
+  expect font_themes().next_supplier("night", "font", after: "base") is none
 }
 
 test "a wrong name isn't mistaken for a missing key or the end of the order" {
-  expect themes().supplier("nite", "font") fails :unknown_node("nite")
-  expect themes().next("night", after: "drak") fails :unknown_node("drak")
-  expect themes().next("dark", after: "compact") fails :not_in_order("dark", "compact")
-  expect themes().next_supplier("dark", "font", after: "night") fails :not_in_order("dark", "night")
+  expect font_themes().supplier("nite", "font") fails :unknown_node("nite")
+  expect font_themes().next("night", after: "drak") fails :unknown_node("drak")
+  expect font_themes().next("dark", after: "compact") fails :not_in_order("dark", "compact")
+  expect font_themes().next_supplier("dark", "font", after: "night") fails :not_in_order(
+    "dark",
+    "night",
+  )
   expect "{LookupError.unknown_node("A")}" == "A isn't declared"
   expect "{LookupError.not_in_order("A", "B")}" == "B isn't in the lookup order of A"
 }

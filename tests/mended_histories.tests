@@ -32,11 +32,6 @@ fn random_edit(edit rng: Rng, current: [Declaration]) -> Edit {
   changes
 }
 
-fn lists_before(declarations: [Declaration], node: Str, first: Str, second: Str) -> Bool {
-  declaration = declarations.first_where(each => each.name == node) else return false
-  declaration.parents.find(first) is some(at) and declaration.parents[at + 1..].has(second)
-}
-
 fn pair_of(swap: Swap) -> (Text, List<Text>) { (swap.node, [swap.first, swap.second].sorted()) }
 
 type Ending = accepted | bad_edit | no_swaps | none_left
@@ -54,7 +49,7 @@ fn by_hand(current: [Declaration], changes: Edit) -> (Ending, List<Swap>) {
     if fault != :conflict { return (:bad_edit, made) }
     var left = (conflict_in(all) else panic("a fresh build missed the conflict")).swaps
     if left.is_empty() { return (:no_swaps, made) }
-    left.retain(swap => not lists_before(current, swap.node, swap.second, swap.first))
+    left.retain(swap => not model.lists_before(current, swap.node, swap.second, swap.first))
     left.retain(swap => not earlier.map(pair_of).has(pair_of(swap)))
     made.push(left.first() else return (:none_left, made))
   }
@@ -68,8 +63,8 @@ fn check_nothing_undone(current: [Declaration], changes: Edit, made: [Swap]) {
   for node in current {
     for at, first in node.parents {
       for second in node.parents[at + 1..] {
-        if lists_before(asked, node.name, second, first) {
-          expect lists_before(after, node.name, second, first)
+        if model.lists_before(asked, node.name, second, first) {
+          expect model.lists_before(after, node.name, second, first)
         }
       }
     }

@@ -1,11 +1,7 @@
 // Edits that make the suggested swaps for the caller.
-import lineage { Edit, Hierarchy, Mended, OrderChange, Report, SupplierChange }
+import lineage { Edit, Hierarchy, Mended, Report }
 import ./checks { as_conflict, mend, refusal_with_mending }
-import ./samples { declare, swap_in, themes, words }
-
-fn reordered(before: Str, after: Str) -> OrderChange {
-  OrderChange { node: words(before)[0], before: words(before), after: words(after) }
-}
+import ./samples { declare, reordered, resupplied, swap_in, themes, themes_with }
 
 test "an edit with no conflict needs no swaps" {
   var hierarchy = themes()
@@ -41,9 +37,7 @@ test "each theme that needs a swap gets one, and the caller's own aren't returne
       reordered("phone compact dark base", "phone dark compact base"),
       reordered("tablet compact dark base", "tablet dark compact base"),
     ],
-    suppliers: [
-      SupplierChange { node: "dark", key: "margin", before: ["base"], after: ["compact", "base"] },
-    ],
+    suppliers: [resupplied("dark", "margin", "base", "compact base")],
   }
 }
 
@@ -135,10 +129,6 @@ test "there's no blank line where there are no swaps, or the report is empty" {
   expect printed("print: compact") == "added print"
   expect printed("night: dark base compact") == "in night, list compact before base"
   expect printed("night: dark compact") == ""
-}
-
-fn themes_with(declarations: Str) -> Hierarchy {
-  Hierarchy.of(themes().declarations() + declare(declarations))
 }
 
 test "a swap that would take back the caller's change is passed over" {

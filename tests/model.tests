@@ -7,6 +7,12 @@ pub fn parents_of(declarations: [Declaration], name: Str) -> List<Text> {
   declaration.parents
 }
 
+// Whether the node is declared, and has both as parents in this sequence.
+pub fn lists_before(declarations: [Declaration], node: Str, first: Str, second: Str) -> Bool {
+  declaration = declarations.first_where(each => each.name == node) else return false
+  declaration.parents.find(first) is some(at) and declaration.parents[at + 1..].has(second)
+}
+
 // A node's order, or none if it or one of its ancestors has a conflict.
 pub fn order_of(declarations: [Declaration], name: Str) -> List<Text>? {
   parents = parents_of(declarations, name)

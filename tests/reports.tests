@@ -1,17 +1,9 @@
 // What an accepted edit reports.
-import lineage { Declaration, Edit, Hierarchy, OrderChange, Report, SupplierChange, Swap }
+import lineage { Declaration, Edit, Hierarchy, Report, Swap }
 import random
 import ./checks { report }
 import ./model
-import ./samples { declare, each_random_node, themes, words }
-
-fn reordered(node: Str, before: Str, after: Str) -> OrderChange {
-  OrderChange { node, before: words(before), after: words(after) }
-}
-
-fn resupplied(node: Str, key: Str, before: Str, after: Str) -> SupplierChange {
-  SupplierChange { node, key, before: words(before), after: words(after) }
-}
+import ./samples { declare, each_random_node, reordered, resupplied, themes }
 
 const dark_first = Swap {
   node: "phone",
@@ -27,7 +19,7 @@ test "a swap reorders its node, and an added node is only listed as added" {
   })
     == Report {
       added: ["bedside"],
-      orders: [reordered("phone", "phone compact dark base", "phone dark compact base")],
+      orders: [reordered("phone compact dark base", "phone dark compact base")],
     }
 }
 
@@ -49,8 +41,8 @@ test "a descendant that stays the same isn't reported" {
   changes = Edit { declarations: declare("dark: compact / color"), swaps: [dark_first] }
   expect report(themes(), changes) == Report {
     orders: [
-      reordered("dark", "dark base", "dark compact base"),
-      reordered("phone", "phone compact dark base", "phone dark compact base"),
+      reordered("dark base", "dark compact base"),
+      reordered("phone compact dark base", "phone dark compact base"),
     ],
     suppliers: [resupplied("dark", "margin", "base", "compact base")],
   }
@@ -60,7 +52,7 @@ test "a removed node is only listed as removed" {
   changes = Edit { declarations: declare("night: compact"), removals: ["phone", "dark"] }
   expect report(themes(), changes) == Report {
     removed: ["dark", "phone"],
-    orders: [reordered("night", "night dark compact base", "night compact base")],
+    orders: [reordered("night dark compact base", "night compact base")],
     suppliers: [resupplied("night", "color", "dark base", "base")],
   }
 }

@@ -1,5 +1,5 @@
-// Ways to write down or generate declarations.
-import lineage { Conflict, Declaration, Hierarchy, Swap }
+// Ways to write down or generate declarations, and the answers that are expected for them.
+import lineage { Conflict, Declaration, Hierarchy, OrderChange, SupplierChange, Swap }
 import random
 import ./model
 
@@ -18,11 +18,24 @@ pub fn swap_in(node: Str, first: Str, second: Str, parents: Str) -> Swap {
   Swap { node, first, second, parents: words(parents) }
 }
 
+// An order starts with its node, so that needn't be named.
+pub fn reordered(before: Str, after: Str) -> OrderChange {
+  OrderChange { node: words(before)[0], before: words(before), after: words(after) }
+}
+
+pub fn resupplied(node: Str, key: Str, before: Str, after: Str) -> SupplierChange {
+  SupplierChange { node, key, before: words(before), after: words(after) }
+}
+
 pub fn themes() -> Hierarchy {
   Hierarchy.of(
     declare("base / color margin; dark: base / color; compact: base / margin")
       + declare("night: dark compact; phone: compact dark")
   )
+}
+
+pub fn themes_with(declarations: Str) -> Hierarchy {
+  Hierarchy.of(themes().declarations() + declare(declarations))
 }
 
 pub fn add_all(declarations: [Declaration]) -> Hierarchy {

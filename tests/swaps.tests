@@ -78,19 +78,9 @@ fn with_parents(declarations: [Declaration], name: Str, parents: [Text]) -> List
 
 // Tries every swap in every declaration on the model.
 fn working_swaps(declarations: [Declaration], name: Str) -> List<Swap> {
-  var found = List<Swap>()
-  for declaration in declarations {
-    for at in 1..declaration.parents.size {
-      var parents = declaration.parents
-      parents.swap(at - 1, at)
-      if model.order_of(with_parents(declarations, declaration.name, parents), name) is not none {
-        (first, second) = (parents[at], parents[at - 1])
-        found.push(Swap { node: declaration.name, first, second, parents })
-      }
-    }
-  }
-
-  found
+  declarations.flat_map(each => model.swaps_in(each)).filter(swap => {
+    model.order_of(with_parents(declarations, swap.node, swap.parents), name) is not none
+  })
 }
 
 // The way from a node to an ancestor that takes the latest parents, as their places from the end.
