@@ -3,6 +3,8 @@ import lineage { Edit, Hierarchy, Mended, Report }
 import ./checks { as_conflict, mend, refusal_with_mending }
 import ./samples { declare, reordered, resupplied, swap_in, themes, themes_with }
 
+// Which swaps are made.
+
 test "an edit with no conflict needs no swaps" {
   var hierarchy = themes()
   expect mend(edit hierarchy, Edit { declarations: declare("print: compact") })
@@ -53,83 +55,22 @@ test "a conflict that a swap causes is mended too" {
   expect hierarchy.parents("D") == ["B", "X", "Y"]
 }
 
-test "a conflict with no swaps is refused" {
-  changes = Edit { declarations: declare("site: base dark compact") }
-  found = as_conflict(refusal_with_mending(themes(), changes))
-  expect found.node == "site" and found.swaps.is_empty()
+test "an unrelated profile's name doesn't decide which theme is changed" {
+  name = each("alice", "zoe")
+  var hierarchy =
+    themes_with("{name}: phone" + each("", "; extra; office: night dark extra compact"))
+  mended = mend(edit hierarchy, Edit { declarations: declare("bedside: night phone") })
+  expect mended.swaps == [swap_in("phone", "compact", "dark", "dark compact")]
+  expect mended.report == Report {
+    added: ["bedside"],
+    orders: [
+      reordered("{name} phone compact dark base", "{name} phone dark compact base"),
+      reordered("phone compact dark base", "phone dark compact base"),
+    ].sorted_by(change => change.node[..]),
+  }
 }
 
-test "the refusal is that of the first try" {
-  declarations = declare("bedside: night phone; site: base dark compact")
-  found = as_conflict(refusal_with_mending(themes(), Edit { declarations }))
-  expect found.node == "bedside" and found.swaps.map(each => each.node) == ["phone", "night"]
-}
-
-test "any other refusal is left as it is" {
-  expect refusal_with_mending(themes(), Edit { removals: ["dark"] })
-    == :problem(:unknown_parent("night", "dark"))
-  expect refusal_with_mending(themes(), Edit { removals: ["ghost"] }) == :unknown_removal("ghost")
-
-  stale = swap_in("phone", "dark", "compact", "compact dark")
-  changes = Edit { declarations: declare("bedside: night phone"), swaps: [stale] }
-  expect refusal_with_mending(themes(), changes) == :unfit_swap(stale)
-}
-
-test "two nodes don't swap a shared ancestor back and forth" {
-  // C and D would each swap E's parents, and so undo each other's work.
-  var hierarchy = Hierarchy.of(declare("X; Y; A: Y X; B: X Y"))
-  expect mend(edit hierarchy, Edit { declarations: declare("C: A E; D: B E; E: X Y") }).swaps
-    == [swap_in("E", "X", "Y", "Y X"), swap_in("B", "X", "Y", "Y X")]
-}
-
-test "an edit is refused once its swaps are used up, however many were made" {
-  declarations = declare("X; Y; A: E X Y; B: D E X Y; C: E F Y X; D: Y X; E: X Y; F: Y X")
-  expect as_conflict(refusal_with_mending(Hierarchy.new(), Edit { declarations })).node == "B"
-}
-
-test "a swap isn't undone, even if another node has changed since" {
-  // The swaps are in C and then in B, after which only undoing one of them would help.
-  hierarchy = Hierarchy.of(declare("X; Y; A: X Y; B: Y X"))
-  changes = Edit { declarations: declare("C: B X Y; D: A B") }
-  expect as_conflict(refusal_with_mending(hierarchy, changes)).node == "C"
-}
-
-test "two parents that the caller swapped aren't swapped again, either way" {
-  var hierarchy = Hierarchy.of(declare("X; Y; A: X Y; B: A X Y"))
-  there = swap_in("B", "X", "Y", "A Y X")
-  back = swap_in("B", "Y", "X", "A X Y")
-  expect mend(edit hierarchy, Edit { swaps: [there, back, there] }).swaps
-    == [swap_in("A", "X", "Y", "Y X")]
-
-  // B ends as it started, so its swap would put nothing back.
-  changes = Edit { declarations: declare("A: X Y"), swaps: [back, there] }
-  expect as_conflict(refusal_with_mending(hierarchy, changes)).swaps[0] == back
-}
-
-fn printed(declarations: Str) -> Text {
-  "{themes().preview_with_mending(Edit { declarations: declare(declarations) })}"
-}
-
-test "each swap has a line, and the report's lines follow" {
-  expect printed("bedside: night phone") == """
-    in phone, list dark before compact
-    added bedside
-    order of phone: from [phone, compact, dark, base] to [phone, dark, compact, base]
-    """
-
-  expect printed("a: base dark; b: base compact") == """
-    in a, list dark before base
-    in b, list compact before base
-    added a
-    added b
-    """
-}
-
-test "there's no blank line where there are no swaps, or the report is empty" {
-  expect printed("print: compact") == "added print"
-  expect printed("night: dark base compact") == "in night, list compact before base"
-  expect printed("night: dark compact") == ""
-}
+// Passing over a swap that would put two parents back.
 
 test "a swap that would take back the caller's change is passed over" {
   var hierarchy = themes_with("desk: dark compact; wall: desk night")
@@ -176,17 +117,86 @@ test "a new node has nothing to be put back" {
   }
 }
 
-test "an unrelated profile's name doesn't decide which theme is changed" {
-  name = each("alice", "zoe")
-  var hierarchy =
-    themes_with("{name}: phone" + each("", "; extra; office: night dark extra compact"))
-  mended = mend(edit hierarchy, Edit { declarations: declare("bedside: night phone") })
-  expect mended.swaps == [swap_in("phone", "compact", "dark", "dark compact")]
-  expect mended.report == Report {
-    added: ["bedside"],
-    orders: [
-      reordered("{name} phone compact dark base", "{name} phone dark compact base"),
-      reordered("phone compact dark base", "phone dark compact base"),
-    ].sorted_by(change => change.node[..]),
-  }
+// Passing over a swap that would exchange two parents again.
+
+test "two nodes don't swap a shared ancestor back and forth" {
+  // C and D would each swap E's parents, and so undo each other's work.
+  var hierarchy = Hierarchy.of(declare("X; Y; A: Y X; B: X Y"))
+  expect mend(edit hierarchy, Edit { declarations: declare("C: A E; D: B E; E: X Y") }).swaps
+    == [swap_in("E", "X", "Y", "Y X"), swap_in("B", "X", "Y", "Y X")]
+}
+
+test "an edit is refused once its swaps are used up, however many were made" {
+  declarations = declare("X; Y; A: E X Y; B: D E X Y; C: E F Y X; D: Y X; E: X Y; F: Y X")
+  expect as_conflict(refusal_with_mending(Hierarchy.new(), Edit { declarations })).node == "B"
+}
+
+test "a swap isn't undone, even if another node has changed since" {
+  // The swaps are in C and then in B, after which only undoing one of them would help.
+  hierarchy = Hierarchy.of(declare("X; Y; A: X Y; B: Y X"))
+  changes = Edit { declarations: declare("C: B X Y; D: A B") }
+  expect as_conflict(refusal_with_mending(hierarchy, changes)).node == "C"
+}
+
+test "two parents that the caller swapped aren't swapped again, either way" {
+  var hierarchy = Hierarchy.of(declare("X; Y; A: X Y; B: A X Y"))
+  there = swap_in("B", "X", "Y", "A Y X")
+  back = swap_in("B", "Y", "X", "A X Y")
+  expect mend(edit hierarchy, Edit { swaps: [there, back, there] }).swaps
+    == [swap_in("A", "X", "Y", "Y X")]
+
+  // B ends as it started, so its swap would put nothing back.
+  changes = Edit { declarations: declare("A: X Y"), swaps: [back, there] }
+  expect as_conflict(refusal_with_mending(hierarchy, changes)).swaps[0] == back
+}
+
+// What a refusal says.
+
+test "a conflict with no swaps is refused" {
+  changes = Edit { declarations: declare("site: base dark compact") }
+  found = as_conflict(refusal_with_mending(themes(), changes))
+  expect found.node == "site" and found.swaps.is_empty()
+}
+
+test "the refusal is that of the first try" {
+  declarations = declare("bedside: night phone; site: base dark compact")
+  found = as_conflict(refusal_with_mending(themes(), Edit { declarations }))
+  expect found.node == "bedside" and found.swaps.map(each => each.node) == ["phone", "night"]
+}
+
+test "any other refusal is left as it is" {
+  expect refusal_with_mending(themes(), Edit { removals: ["dark"] })
+    == :problem(:unknown_parent("night", "dark"))
+  expect refusal_with_mending(themes(), Edit { removals: ["ghost"] }) == :unknown_removal("ghost")
+
+  stale = swap_in("phone", "dark", "compact", "compact dark")
+  changes = Edit { declarations: declare("bedside: night phone"), swaps: [stale] }
+  expect refusal_with_mending(themes(), changes) == :unfit_swap(stale)
+}
+
+// How a mended edit is printed.
+
+fn printed(declarations: Str) -> Text {
+  "{themes().preview_with_mending(Edit { declarations: declare(declarations) })}"
+}
+
+test "each swap has a line, and the report's lines follow" {
+  expect printed("bedside: night phone") == """
+    in phone, list dark before compact
+    added bedside
+    order of phone: from [phone, compact, dark, base] to [phone, dark, compact, base]
+    """
+
+  expect printed("a: base dark; b: base compact") == """
+    in a, list dark before base
+    in b, list compact before base
+    added a
+    added b
+    """
+}
+
+test "there's no blank line where there are no swaps, or the report is empty" {
+  expect printed("print: compact") == "added print"
+  expect printed("night: dark base compact") == "in night, list compact before base"
+  expect printed("night: dark compact") == ""
 }
