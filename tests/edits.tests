@@ -51,6 +51,23 @@ test "a repeated name is refused first, then an unknown removal, and then a prob
   expect refusal(themes(), Edit { declarations }) == :problem(:unknown_parent("phone", "nobody"))
 }
 
+test "of an edit's own mistakes, the first that's met is reported" {
+  expect "{refusal(themes(), Edit { declarations: declare("b; a; a; b") })}"
+    == "a appears twice in the edit"
+  expect "{refusal(themes(), Edit { removals: ["zed", "abe"] })}"
+    == "zed can't be removed, since it isn't declared"
+}
+
+test "an addition and an edit may be refused for different problems of one declaration" {
+  var hierarchy = themes()
+  declarations = declare("solo: ghost solo")
+  expect hierarchy.add(declarations[0]) fails problem
+    and "{problem}" == "a node is its own ancestor: solo -> solo"
+  expect "{refusal(hierarchy, Edit { declarations })}" == "solo extends ghost, which isn't declared"
+  expect hierarchy.add(declare("dark: ghost")[0]) fails repeated
+    and "{repeated}" == "dark is declared twice"
+}
+
 test "a suggested swap resolves the conflict, and then no longer fits" {
   var hierarchy = themes()
   declarations = declare("bedside: night phone")

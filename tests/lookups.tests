@@ -1,7 +1,7 @@
 import lineage { Declaration, Hierarchy, LookupError }
 import random
 import ./model
-import ./samples { each_random_node }
+import ./samples { each_random_node, themes }
 
 // Unlike the sample themes, these have a key that night supplies itself and its first parent lacks.
 fn font_themes() -> Hierarchy {
@@ -43,6 +43,12 @@ test "a wrong name isn't mistaken for a missing key or the end of the order" {
   )
   expect "{LookupError.unknown_node("A")}" == "A isn't declared"
   expect "{LookupError.not_in_order("A", "B")}" == "B isn't in the lookup order of A"
+}
+
+test "if both names are wrong, the error is about the node" {
+  expect themes().next("ghost", after: "phantom") fails error
+    and "{error}" == "ghost isn't declared"
+  expect themes().next_supplier("ghost", "color", after: "phantom") fails :unknown_node("ghost")
 }
 
 test "following the suppliers visits each ancestor that has the key, in order" (seed: u64) {

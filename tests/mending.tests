@@ -1,7 +1,7 @@
 // Edits that make the suggested swaps for the caller.
 import lineage { Edit, Hierarchy, Mended, Report }
-import ./checks { as_conflict, mend, refusal_with_mending }
-import ./samples { declare, reordered, resupplied, swap_in, themes, themes_with }
+import ./checks { as_conflict, mend, refusal, refusal_with_mending, report }
+import ./samples { conflict_in, declare, reordered, resupplied, swap_in, themes, themes_with }
 
 // Which swaps are made.
 
@@ -67,6 +67,59 @@ test "an unrelated profile's name doesn't decide which theme is changed" {
       reordered("{name} phone compact dark base", "{name} phone dark compact base"),
       reordered("phone compact dark base", "phone dark compact base"),
     ].sorted_by(change => change.node[..]),
+  }
+}
+
+test "conflicts are mended by name, and not in the sequence that they were declared" {
+  var hierarchy = themes()
+  declarations = declare("zoo: base dark; attic: night phone")
+  expect as_conflict(refusal(hierarchy, Edit { declarations })).node == "attic"
+  expect conflict_in(hierarchy.declarations() + declarations)?.node == "zoo"
+  expect mend(edit hierarchy, Edit { declarations }) == Mended {
+    swaps: [
+      swap_in("phone", "compact", "dark", "dark compact"),
+      swap_in("zoo", "base", "dark", "dark base"),
+    ],
+    report: Report {
+      added: ["attic", "zoo"],
+      orders: [reordered("phone compact dark base", "phone dark compact base")],
+    },
+  }
+}
+
+test "a node that's redeclared with the same parents can be swapped, and keeps its new keys" {
+  var hierarchy = themes()
+  changes = Edit { declarations: declare("night: dark compact / font; bedside: phone night") }
+  expect mend(edit hierarchy, changes) == Mended {
+    swaps: [swap_in("night", "dark", "compact", "compact dark")],
+    report: Report {
+      added: ["bedside"],
+      orders: [reordered("night dark compact base", "night compact dark base")],
+      suppliers: [resupplied("night", "font", "", "night")],
+    },
+  }
+
+  expect hierarchy.declaration("night") == declare("night: compact dark / font")[0]
+}
+
+test "a theme that the edit removes needs no swap" {
+  declarations = declare("dark: compact / color")
+  dark = reordered("dark base", "dark compact base")
+  margin = resupplied("dark", "margin", "base", "compact base")
+  var hierarchy = themes()
+  expect mend(edit hierarchy, Edit { declarations, removals: ["phone"] }) == Mended {
+    swaps: [],
+    report: Report { removed: ["phone"], orders: [dark], suppliers: [margin] },
+  }
+
+  hierarchy = themes()
+  expect mend(edit hierarchy, Edit { declarations, removals: ["night"] }) == Mended {
+    swaps: [swap_in("phone", "compact", "dark", "dark compact")],
+    report: Report {
+      removed: ["night"],
+      orders: [dark, reordered("phone compact dark base", "phone dark compact base")],
+      suppliers: [margin],
+    },
   }
 }
 
@@ -162,6 +215,19 @@ test "the refusal is that of the first try" {
   declarations = declare("bedside: night phone; site: base dark compact")
   found = as_conflict(refusal_with_mending(themes(), Edit { declarations }))
   expect found.node == "bedside" and found.swaps.map(each => each.node) == ["phone", "night"]
+}
+
+test "an edit is refused if its first swap leads nowhere, even though the second would work" {
+  hierarchy = themes_with("extra; office: phone compact extra dark")
+  declarations = declare("bedside: night phone")
+  in_night = swap_in("night", "dark", "compact", "compact dark")
+  found = as_conflict(refusal_with_mending(hierarchy, Edit { declarations }))
+  expect found.node == "bedside"
+  expect found.swaps == [swap_in("phone", "compact", "dark", "dark compact"), in_night]
+  expect report(hierarchy, Edit { declarations, swaps: [in_night] }) == Report {
+    added: ["bedside"],
+    orders: [reordered("night dark compact base", "night compact dark base")],
+  }
 }
 
 test "any other refusal is left as it is" {

@@ -101,6 +101,16 @@ test "names are reported in sorted order" {
     """
 }
 
+test "a key that two parents share is reported, whether they have eight keys or nine" {
+  a = each("k1 ", "") + "k2 k3 k4 k5 k6 k7 k8 k9"
+  b = "k9 k10 k11 k12 k13 k14 k15 k16" + each("", " k17")
+  hierarchy = Hierarchy.of(declare("a / {a}; b / {b}; c: a b; d: c"))
+  expect report(hierarchy, Edit { declarations: declare("c: b a") }) == Report {
+    orders: [reordered("c a b", "c b a"), reordered("d c a b", "d c b a")],
+    suppliers: [resupplied("c", "k9", "a b", "b a"), resupplied("d", "k9", "a b", "b a")],
+  }
+}
+
 // Nodes with many keys are compared in another way from those with few, and that work is shared.
 test "nodes with any number of keys are reported as the model says" (seed: u64) {
   var rng = random.new(seed), before = List<Declaration>()
