@@ -1,10 +1,7 @@
 // Runs large hierarchies of several shapes through the package, and prints how long each takes.
 // An argument multiplies their sizes.
 import lineage { Conflict, Declaration, Hierarchy }
-
-data WrongAnswer { shape: Text }
-
-fn node(name: Str, parents: [Text] = []) -> Declaration { Declaration { name, parents } }
+import ./harness { Outcome, node, numbered, read_scale, run, timed }
 
 fn conflict_in(declarations: [Declaration]) -> Conflict {
   _ = Hierarchy.of(declarations) catch :conflict(conflict) { return conflict }
@@ -17,7 +14,7 @@ fn line(size: Int) -> List<Declaration> {
 }
 
 fn many_shallow_nodes(size: Int) -> Bool {
-  var all: List<Declaration> = [Declaration { name: "base", keys: ["font"] }]
+  var all: List<Declaration> = [node("base", [], ["font"])]
   for i in 0..100 { all.push(node("mixin{i}", ["base"])) }
   for i in 0..size {
     all.push(node("n{i}", ["mixin{i % 100}", "mixin{(i + 7) % 100}"]))
@@ -34,7 +31,7 @@ fn deep_line(size: Int) -> Bool {
 }
 
 fn many_parents(size: Int) -> Bool {
-  parents = List.filled_by(size, i => "n{i}")
+  parents = numbered("n", size)
   all = parents.map(name => node(name)) + [node("child", parents)]
   Hierarchy.of(all).order("child")[1..] == parents
 }
@@ -69,7 +66,7 @@ fn tie_above_diamonds(size: Int) -> Bool {
 
 // Each layer lists all of those below it, so every trial has many long lists to merge.
 fn tie_above_layers(size: Int) -> Bool {
-  mixins = List.filled_by(size, i => "mixin{i}")
+  mixins = numbered("mixin", size)
   var all = mixins.map(name => node(name)) + [node("bundle", mixins), node("other")]
   var below: List<Text> = ["bundle"]
   for i in 0..size {
@@ -91,20 +88,21 @@ fn ring_of_pairs(size: Int) -> Bool {
   conflict.chain.size == size and conflict.swaps.size == size
 }
 
-fn run<E>(shape: Str, size: Int, is_right: fn(Int) -> Bool fails E) fails E | WrongAnswer {
-  start = Clock.monotonic()
-  if not is_right(size) { fail WrongAnswer { shape } }
-  Console.print("{shape}, {size}: {Clock.monotonic() - start}")
+fn time_shape<E>(shape: Str, size: Int, check: fn(Int) -> Bool fails E) {
+  run("{shape}, {size}", () => {
+    (is_right, taken) = timed(() => check(size))
+    Outcome { is_right, times: "{taken}" }
+  })
 }
 
 fn main() {
-  scale = if Env.args() is [arg] { arg.to_int() else panic("the scale is a number") } else { 1 }
-  run("many shallow nodes", 100_000 * scale, many_shallow_nodes)
-  run("a deep line", 2_000 * scale, deep_line)
-  run("many parents", 5_000 * scale, many_parents)
-  run("a long cycle", 100_000 * scale, long_cycle)
-  run("a long chain", 2_000 * scale, long_chain)
-  run("a tie above diamonds", 100 * scale, tie_above_diamonds)
-  run("a tie above layers", 40 * scale, tie_above_layers)
-  run("a ring of pairs", 300 * scale, ring_of_pairs)
+  scale = read_scale()
+  time_shape("many shallow nodes", 100_000 * scale, many_shallow_nodes)
+  time_shape("a deep line", 2_000 * scale, deep_line)
+  time_shape("many parents", 5_000 * scale, many_parents)
+  time_shape("a long cycle", 100_000 * scale, long_cycle)
+  time_shape("a long chain", 2_000 * scale, long_chain)
+  time_shape("a tie above diamonds", 100 * scale, tie_above_diamonds)
+  time_shape("a tie above layers", 40 * scale, tie_above_layers)
+  time_shape("a ring of pairs", 300 * scale, ring_of_pairs)
 }

@@ -1,59 +1,40 @@
 // Edits the ancestors of many profiles, with and without many keys whose suppliers stay the same.
-// Those keys may only make it a few times slower. An argument sets the number of profiles.
+// Those keys may only make it a few times slower. An argument multiplies the number of profiles.
 import lineage { Declaration, Edit, Hierarchy, Mended, SupplierChange }
 import random
-
-data WrongAnswer { shape: Text }
-data TooSlow { shape: Text }
+import ./harness { Outcome, node, numbered, profiles, read_scale, run, themes, timed }
 
 // A hierarchy, and an edit to make to it.
 data Trial { declarations: List<Declaration>, changes: Edit }
 
-fn numbered(prefix: Str, count: Int) -> List<Text> { List.filled_by(count, i => "{prefix}{i}") }
-
-fn node(name: Str, parents: [Text] = [], keys: [Text] = []) -> Declaration {
-  Declaration { name, parents, keys }
+// The usual five, with these further keys.
+fn five_themes(base: [Text], dark: [Text], compact: [Text]) -> List<Declaration> {
+  themes(base + ["color", "margin"], dark + ["color"], compact + ["margin"])
+    + [node("night", ["dark", "compact"]), node("phone", ["compact", "dark"])]
 }
 
-fn profiles(count: Int, parent: Text) -> List<Declaration> {
-  numbered("profile", count).map(name => node(name, [parent]))
-}
-
-fn themes(base: [Text], dark: [Text], compact: [Text]) -> List<Declaration> {
-  [
-    node("base", [], base + ["color", "margin"]),
-    node("dark", ["base"], dark + ["color"]),
-    node("compact", ["base"], compact + ["margin"]),
-    node("night", ["dark", "compact"]),
-    node("phone", ["compact", "dark"]),
-  ]
-}
-
-fn timed(trial: Trial) -> (Mended, Duration) {
+fn time_trial(trial: Trial) -> (Mended, Duration) {
   var hierarchy = Hierarchy.of(trial.declarations)
-  start = Clock.monotonic()
-  mended = hierarchy.apply_with_mending(trial.changes)
-  (mended, Clock.monotonic() - start)
+  timed(() => hierarchy.apply_with_mending(trial.changes))
 }
 
-// `make` is given the number of further keys, which mustn't change the answer. Whatever else the
-// machine is doing may slow one run, so it's only too slow if three are.
-fn run(shape: Str, make: fn(Int) -> Trial, is_right: fn(Mended) -> Bool) {
-  for _ in 0..3 {
-    (expected, without) = timed(make(0))
-    (mended, taken) = timed(make(1_000))
-    if mended != expected or not is_right(mended) { fail WrongAnswer { shape } }
-    Console.print("{shape}: {without} without the keys, {taken} with them")
-    if taken <= without * 4 { return }
-  }
-
-  fail TooSlow { shape }
+// `make` is given the number of further keys, which mustn't change the answer.
+fn compare_times(shape: Str, make: fn(Int) -> Trial, is_right: fn(Mended) -> Bool) {
+  run(shape, () => {
+    (expected, without) = time_trial(make(0))
+    (mended, taken) = time_trial(make(1_000))
+    Outcome {
+      is_right: mended == expected and is_right(mended),
+      times: "{without} without the keys, {taken} with them",
+      is_fast_enough: taken <= without * 4,
+    }
+  })
 }
 
 fn bedside(count: Int, key_count: Int, shared: [Text]) -> Trial {
   (dark, compact) = (numbered("dark.", key_count), numbered("compact.", key_count))
   Trial {
-    declarations: themes([], dark + shared, compact + shared) + profiles(count, "phone"),
+    declarations: five_themes([], dark + shared, compact + shared) + profiles(count, ["phone"]),
     changes: Edit { declarations: [node("bedside", ["night", "phone"])] },
   }
 }
@@ -65,7 +46,7 @@ fn is_swap_in_phone(mended: Mended, count: Int) -> Bool {
 }
 
 fn swap_two_ancestors(count: Int) {
-  run(
+  compare_times(
     "two ancestors swapped",
     key_count => bedside(count, key_count, []),
     mended => {
@@ -73,7 +54,7 @@ fn swap_two_ancestors(count: Int) {
     },
   )
 
-  run(
+  compare_times(
     "the same, with one key in both",
     key_count => bedside(count, key_count, ["font"]),
     mended => {
@@ -91,7 +72,7 @@ fn swap_two_ancestors(count: Int) {
 }
 
 fn surrounded(count: Int, key_count: Int) -> Trial {
-  all = themes(numbered("base.", key_count), [], [])
+  all = five_themes(numbered("base.", key_count), [], [])
   declarations: List<Declaration> = [
     node("top"),
     node("mid", ["base"]),
@@ -99,11 +80,11 @@ fn surrounded(count: Int, key_count: Int) -> Trial {
     node("dark", ["mid"], all[1].keys),
   ]
 
-  Trial { declarations: all + profiles(count, "dark"), changes: Edit { declarations } }
+  Trial { declarations: all + profiles(count, ["dark"]), changes: Edit { declarations } }
 }
 
 fn surround_an_ancestor(count: Int) {
-  run(
+  compare_times(
     "new ancestors around one",
     key_count => surrounded(count, key_count),
     mended => {
@@ -156,7 +137,7 @@ fn drawn(seed: u64, count: Int, key_count: Int) -> Trial {
 
 fn draw_edits(count: Int) {
   for seed in 0..12 {
-    run(
+    compare_times(
       "drawn edit {seed}",
       key_count => drawn(u64(seed), count, key_count),
       mended => {
@@ -175,17 +156,17 @@ fn move_many_mixins(count: Int) {
     trial.declarations.push(node("profile{i}", ["phone", "mixin{i}"]))
   }
 
-  shape = "{count} mixins moved"
-  (mended, taken) = timed(trial)
-  if not is_swap_in_phone(mended, count) or not mended.report.suppliers.is_empty() {
-    fail WrongAnswer { shape }
-  }
-
-  Console.print("{shape}: {taken}")
+  run("{count} mixins moved", () => {
+    (mended, taken) = time_trial(trial)
+    Outcome {
+      is_right: is_swap_in_phone(mended, count) and mended.report.suppliers.is_empty(),
+      times: "{taken}",
+    }
+  })
 }
 
 fn main() {
-  count = if Env.args() is [arg] { arg.to_int() else panic("it isn't a number") } else { 100_000 }
+  count = 100_000 * read_scale()
   draw_edits(count / 10)
   swap_two_ancestors(count)
   surround_an_ancestor(count)
