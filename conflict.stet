@@ -3,8 +3,9 @@
 part proofs/conflict
 
 import ./chain { Fact, find_chain, first_parent_with, is_chain, is_true, parents_are_members }
-import ./declared { declares, has_order, is_declared, order_is_as_declared, order_of, parents_of }
-import ./lineage { Declaration }
+import ./declared {
+  Declaration, declares, has_order, is_declared, order_is_as_declared, order_of, parents_of,
+}
 import ./names { shown }
 import ./node {
   Id, Node, is_family, lists_to_merge, names_of, order_from, order_is_merged, order_is_stored,

@@ -1,12 +1,15 @@
-// What a list of declarations means, in terms of names alone. The package's claims use these terms,
-// and none of them calls its code.
+// A declaration, and what a list of them means in terms of names alone. The package's claims use
+// these terms, and none of them calls its code.
 
 part proofs/declared
 
-import ./lineage { Declaration }
 import ./merge { c3_ignores_names, c3_keeps_all, merged_order }
 import ./node { Id, has_parents_first, order_from, order_is_below, order_is_merged }
 import ./ordering { all_renamed, are_below, has_no_repeats, has_twice, renamed }
+
+// A node, with its parents in the order that they should be consulted, and the keys that it
+// supplies itself.
+pub data Declaration { name: Text, parents: List<Text> = [], keys: List<Text> = [] }
 
 pub spec fn is_declared(declarations: [Declaration], name: Str) -> Bool {
   any declaration in declarations { declaration.name == name }

@@ -3,8 +3,10 @@
 part proofs/edits
 
 import ./conflict { Conflict, Swap, resolves, with_swap }
-import ./declared { has_order, have_different_names, is_declared, is_sorted_by_name, parents_of }
-import ./lineage { Declaration, Problem, is_real }
+import ./declared {
+  Declaration, has_order, have_different_names, is_declared, is_sorted_by_name, parents_of,
+}
+import ./lineage { Problem, is_real }
 import ./names { shown }
 import ./ordering { comes_before, has_no_repeats, has_twice, swapped }
 

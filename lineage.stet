@@ -28,15 +28,12 @@ import ./ordering {
 }
 
 pub type Conflict = conflict.Conflict
+pub type Declaration = declared.Declaration
 pub type Edit = edits.Edit
 pub type Link = conflict.Link
 pub type Reason = conflict.Reason
 pub type Refusal = edits.Refusal
 pub type Swap = conflict.Swap
-
-// A node, with its parents in the order that they should be consulted, and the keys that it
-// supplies itself.
-pub data Declaration { name: Text, parents: List<Text> = [], keys: List<Text> = [] }
 
 // Why a declaration was refused.
 pub type Problem =
