@@ -1,14 +1,5 @@
-// What an edit does to a list of declarations. Whether they then have orders is left to a build.
-
-part proofs/edits
-
-import ./conflict { Conflict, Swap, resolves, with_swap }
-import ./declared {
-  Declaration, has_order, have_different_names, is_declared, is_sorted_by_name, parents_of,
-}
-import ./lineage { Problem, is_real }
-import ./names { shown }
-import ./ordering { comes_before, has_no_repeats, has_twice, swapped }
+// Editing a hierarchy. An edit is made to the declarations, which are then built afresh.
+part of lineage
 
 // Changes that are made together, and judged only by their end result.
 pub data Edit {
@@ -44,9 +35,52 @@ Refusal is Shown {
   }
 }
 
+// Makes an edit, and reports what it changed. A refusal changes nothing.
+pub fn Hierarchy.apply(edit self, changes: Edit) -> ignorable Report fails Refusal {
+  spec current = (old self).declarations()
+
+  claim terminates
+  claim if succeeds { @is_outcome(current, changes) } else { identical(self, old self) }
+  claim if succeeds { is_report_on(old self, self, result) }
+  claim if succeeds {
+    (old self).rebuilt(changes) returns after and identical(self, after)
+  }
+
+  claim if (old self).preview(changes) returns previewed { succeeds and result == previewed }
+  claim if (old self).preview(changes) fails previewed { fails refusal and refusal == previewed }
+  claim if fails refusal { is_first_fault(current, changes, refusal) }
+
+  after = @rebuilt(changes)
+  report = compare(self, after)
+  self = after
+  report
+}
+
+// The report or refusal that `apply` would give.
+pub fn Hierarchy.preview(self, changes: Edit) -> Report fails Refusal {
+  claim terminates
+  claim if succeeds {
+    any after: Hierarchy {
+      after.is_outcome(@declarations(), changes) and is_report_on(self, after, result)
+    }
+  }
+
+  claim if fails refusal { is_first_fault(@declarations(), changes, refusal) }
+
+  compare(self, @rebuilt(changes))
+}
+
+fn Hierarchy.rebuilt(self, changes: Edit) -> Hierarchy fails Refusal {
+  claim if succeeds { result.is_outcome(@declarations(), changes) }
+  claim if fails refusal { is_first_fault(@declarations(), changes, refusal) }
+
+  declarations = edited(@declarations(), changes)
+  Hierarchy.of(declarations) catch problem { fail :problem(problem) }
+}
+
 // The declarations once the edit is made. They're sorted by name, so that the problem which a build
 // meets first doesn't depend on the sequence that they were declared in.
-pub fn edited(take current: List<Declaration>, changes: Edit) -> List<Declaration> fails Refusal {
+fn edited(take current: List<Declaration>, changes: Edit) -> List<Declaration> fails Refusal {
   proved require have_different_names(current)
   claim if succeeds {
     can_be_made(old current, changes) and is_edited(old current, changes, result)
@@ -157,84 +191,4 @@ fn sorted_values(by_name: ByName) -> List<Declaration> {
   var all = by_name.values()
   all.sort_by(each => each.name[..])
   all
-}
-
-// The claims about edits are written in these terms.
-
-// A name's declaration once the edit's declarations and removals are made, and then these swaps.
-pub spec fn declared_after(
-  current: [Declaration],
-  changes: Edit,
-  swaps: [Swap],
-  name: Str,
-) -> Declaration? {
-  if changes.removals.has(name) { return none }
-  declaration = try (declaration_in(changes.declarations, name) else declaration_in(current, name))
-  swap = swaps.last_where(each => each.node == name) else return declaration
-  Declaration { ..declaration, parents: swap.parents }
-}
-
-// The list is the whole edit's outcome, sorted by name.
-pub spec fn is_edited(current: [Declaration], changes: Edit, all: [Declaration]) -> Bool {
-  is_sorted_by_name(all) and every name: Text {
-    declaration_in(all, name) == declared_after(current, changes, changes.swaps, name)
-  }
-}
-
-// The edit has no fault of its own, though its outcome may have a Problem.
-pub spec fn can_be_made(current: [Declaration], changes: Edit) -> Bool {
-  has_good_names(current, changes) and first_swaps_fit(current, changes, changes.swaps.size)
-}
-
-// The refusal is true of the edit, which passes all of the checks that come before it.
-pub spec fn is_first_fault(current: [Declaration], changes: Edit, refusal: Refusal) -> Bool {
-  match refusal {
-    :named_twice(name) => has_twice(names_in(changes), name)
-    :unknown_removal(name) => has_no_repeats(names_in(changes))
-      and changes.removals.has(name)
-      and not is_declared(current, name)
-    :swap_without_node(swap) | :unfit_swap(swap) => has_good_names(current, changes)
-      and any at, each in changes.swaps {
-        each == swap
-          and first_swaps_fit(current, changes, at)
-          and match declared_after(current, changes, changes.swaps[..at], swap.node) {
-            none => refusal is :swap_without_node(_)
-            some(declaration) =>
-              refusal is :unfit_swap(_) and not is_swap_of(swap, declaration.parents)
-          }
-      }
-    :problem(problem) => can_be_made(current, changes)
-      and any all: List<Declaration> { is_edited(current, changes, all) and is_real(all, problem) }
-  }
-}
-
-spec fn has_good_names(current: [Declaration], changes: Edit) -> Bool {
-  has_no_repeats(names_in(changes))
-    and every name in changes.removals { is_declared(current, name) }
-}
-
-spec fn names_in(changes: Edit) -> [Text] {
-  changes.declarations.map(each => each.name) + changes.removals
-}
-
-// Each of the first few swaps fits its node's parents as they then stand.
-spec fn first_swaps_fit(current: [Declaration], changes: Edit, count: Int) -> Bool {
-  every at, swap in changes.swaps {
-    if at < count {
-      declared_after(current, changes, changes.swaps[..at], swap.node) is some(declaration)
-        and is_swap_of(swap, declaration.parents)
-    }
-  }
-}
-
-spec fn is_swap_of(swap: Swap, parents: [Text]) -> Bool {
-  any at in 0..parents.size - 1 {
-    parents[at] == swap.first
-      and parents[at + 1] == swap.second
-      and swap.parents == swapped(parents, at)
-  }
-}
-
-pub spec fn declaration_in(declarations: [Declaration], name: Str) -> Declaration? {
-  declarations[try declarations.find_where(each => each.name == name)]
 }

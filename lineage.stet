@@ -5,17 +5,15 @@ pub module
 // A mistake in the declarations has to come back as a Problem, and never as a crash.
 must not panic
 
-part mending, report, proofs/lineage, proofs/mending, proofs/report
+part edits, mending, report
+part terms/edits, terms/mending
+part proofs/edits, proofs/lineage, proofs/mending, proofs/report
 
-import ./conflict { is_declared_in, is_explained }
+import ./conflict { is_declared_in, is_explained, resolves, with_swap }
 import ./cycles { depth_first, is_cycle }
 import ./declared {
   a_bad_parent_leaves_no_order, a_cycle_has_no_order, extend_in_a_cycle, has_order,
   have_different_names, is_declared, is_sorted_by_name, order_is_as_declared, order_of, parents_of,
-}
-import ./edits {
-  a_suggested_swap_works, can_be_made, declaration_in, declared_after, edited, is_edited,
-  is_first_fault, is_rearrangement, other_pairs_keep_their_sequence, swaps_only_rearrange,
 }
 import ./merge { keeps_all }
 import ./names { all_shown, shown }
@@ -24,15 +22,13 @@ import ./node {
   order_is_stored, parent_lists, stays_sound,
 }
 import ./ordering {
-  are_below, comes_before, has_no_repeats, has_twice, is_ascending, keeps, renamed,
+  are_below, comes_before, has_no_repeats, has_twice, is_ascending, keeps, renamed, swapped,
 }
 
 pub type Conflict = conflict.Conflict
 pub type Declaration = declared.Declaration
-pub type Edit = edits.Edit
 pub type Link = conflict.Link
 pub type Reason = conflict.Reason
-pub type Refusal = edits.Refusal
 pub type Swap = conflict.Swap
 
 // Why a declaration was refused.
@@ -239,49 +235,6 @@ fn find_parents(ids: Map<Text, Id>, declaration: Declaration) -> List<Id> fails 
   parents
 }
 
-// Makes an edit, and reports what it changed. A refusal changes nothing.
-pub fn Hierarchy.apply(edit self, changes: Edit) -> ignorable Report fails Refusal {
-  spec current = (old self).declarations()
-
-  claim terminates
-  claim if succeeds { @is_outcome(current, changes) } else { identical(self, old self) }
-  claim if succeeds { is_report_on(old self, self, result) }
-  claim if succeeds {
-    (old self).rebuilt(changes) returns after and identical(self, after)
-  }
-
-  claim if (old self).preview(changes) returns previewed { succeeds and result == previewed }
-  claim if (old self).preview(changes) fails previewed { fails refusal and refusal == previewed }
-  claim if fails refusal { is_first_fault(current, changes, refusal) }
-
-  after = @rebuilt(changes)
-  report = compare(self, after)
-  self = after
-  report
-}
-
-// The report or refusal that `apply` would give.
-pub fn Hierarchy.preview(self, changes: Edit) -> Report fails Refusal {
-  claim terminates
-  claim if succeeds {
-    any after: Hierarchy {
-      after.is_outcome(@declarations(), changes) and is_report_on(self, after, result)
-    }
-  }
-
-  claim if fails refusal { is_first_fault(@declarations(), changes, refusal) }
-
-  compare(self, @rebuilt(changes))
-}
-
-fn Hierarchy.rebuilt(self, changes: Edit) -> Hierarchy fails Refusal {
-  claim if succeeds { result.is_outcome(@declarations(), changes) }
-  claim if fails refusal { is_first_fault(@declarations(), changes, refusal) }
-
-  declarations = edited(@declarations(), changes)
-  Hierarchy.of(declarations) catch problem { fail :problem(problem) }
-}
-
 pub fn Hierarchy.has(self, name: Str) -> Bool { @ids.has(name) }
 
 // A node's parents, as they were declared.
@@ -447,16 +400,6 @@ pub spec fn Hierarchy.follows(self, declaration: Declaration) -> Bool {
 pub spec fn Hierarchy.has_just(self, declarations: [Declaration]) -> Bool {
   (every declaration in declarations { @follows(declaration) })
     and every name: Text { @ids.has(name) == is_declared(declarations, name) }
-}
-
-// The edit could be made to the declarations, and the hierarchy has just the nodes that it leaves.
-pub spec fn Hierarchy.is_outcome(self, current: [Declaration], changes: Edit) -> Bool {
-  can_be_made(current, changes) and every name: Text {
-    match declared_after(current, changes, changes.swaps, name) {
-      some(declaration) => @follows(declaration)
-      none => not @ids.has(name)
-    }
-  }
 }
 
 // The name is new, the parents are known and different, and some order keeps both their sequence

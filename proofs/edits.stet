@@ -1,8 +1,8 @@
-part of edits
+part of lineage
 
 // If an edit is refused for a conflict, and repeated with one of its swaps appended, then that swap
 // fits, and the conflict's node has an order.
-pub proof fn a_suggested_swap_works(
+proof fn a_suggested_swap_works(
   current: [Declaration],
   changes: Edit,
   conflict: Conflict,
@@ -58,7 +58,7 @@ proof fn one_more_swap(
 
 // So where a claim says that some list is the edit's outcome, there's only the one that it can
 // mean.
-pub proof fn there_is_one_outcome(
+proof fn there_is_one_outcome(
   current: [Declaration],
   changes: Edit,
   a: [Declaration],
@@ -74,7 +74,7 @@ pub proof fn there_is_one_outcome(
 }
 
 // The swap's two parents, and all in its list, are among those that its node was declared with.
-pub spec fn is_rearrangement(all: [Declaration], swap: Swap) -> Bool {
+spec fn is_rearrangement(all: [Declaration], swap: Swap) -> Bool {
   swap.parents.has(swap.first) and swap.parents.has(swap.second) and any each in all {
     each.name == swap.node and has_only(swap.parents, each.parents)
   }
@@ -84,7 +84,7 @@ spec fn has_only(list: [Text], items: [Text]) -> Bool {
   every item in list { items.has(item) }
 }
 
-pub proof fn swaps_only_rearrange(current: [Declaration], changes: Edit, count: Int) {
+proof fn swaps_only_rearrange(current: [Declaration], changes: Edit, count: Int) {
   require can_be_made(current, changes), 0 <= count <= changes.swaps.size
   claim every swap in changes.swaps[..count] {
     is_rearrangement(current + changes.declarations, swap)
@@ -104,7 +104,7 @@ pub proof fn swaps_only_rearrange(current: [Declaration], changes: Edit, count: 
 }
 
 // Two parents stay in sequence through the swaps from `start` on, if none of those exchanges them.
-pub proof fn other_pairs_keep_their_sequence(
+proof fn other_pairs_keep_their_sequence(
   current: [Declaration],
   changes: Edit,
   start: Int,
