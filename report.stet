@@ -432,12 +432,6 @@ spec fn is_supplier_change(before: Hierarchy, after: Hierarchy, change: Supplier
     and change.before != change.after
 }
 
-// What `order` answers.
-spec fn Hierarchy.stored_order(self, name: Str) -> [Text] {
-  id = @ids.get(name) else return []
-  renamed(names_of(@nodes), @nodes[id].order)
-}
-
 spec fn Hierarchy.suppliers_in(self, order: [Text], key: Str) -> [Text] {
   order.filter(name => @has_key(name, key))
 }

@@ -26,12 +26,6 @@ spec fn have_exchanged(swaps: [Swap], swap: Swap) -> Bool {
   }
 }
 
-// What `parents` answers. A name that isn't declared has none.
-spec fn Hierarchy.stored_parents(self, name: Str) -> [Text] {
-  id = @ids.get(name) else return []
-  renamed(names_of(@nodes), @nodes[id].parents)
-}
-
 // The second edit is the first, with any number of swaps appended.
 spec fn is_longer(changes: Edit, retry: Edit) -> Bool {
   retry.declarations == changes.declarations
