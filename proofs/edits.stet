@@ -1,8 +1,10 @@
+// Why a suggested swap fits an edit, and what swaps can do to a list of parents. A private lemma
+// isn't listed or reviewed as a claim, so those that should be are `internal`.
 part of lineage
 
 // If an edit is refused for a conflict, and repeated with one of its swaps appended, then that swap
 // fits, and the conflict's node has an order.
-proof fn a_suggested_swap_works(
+internal proof fn a_suggested_swap_works(
   current: [Declaration],
   changes: Edit,
   conflict: Conflict,
@@ -58,7 +60,7 @@ proof fn one_more_swap(
 
 // So where a claim says that some list is the edit's outcome, there's only the one that it can
 // mean.
-proof fn there_is_one_outcome(
+internal proof fn there_is_one_outcome(
   current: [Declaration],
   changes: Edit,
   a: [Declaration],
@@ -84,7 +86,7 @@ spec fn has_only(list: [Text], items: [Text]) -> Bool {
   every item in list { items.has(item) }
 }
 
-proof fn swaps_only_rearrange(current: [Declaration], changes: Edit, count: Int) {
+internal proof fn swaps_only_rearrange(current: [Declaration], changes: Edit, count: Int) {
   require can_be_made(current, changes), 0 <= count <= changes.swaps.size
   claim every swap in changes.swaps[..count] {
     is_rearrangement(current + changes.declarations, swap)
@@ -104,7 +106,7 @@ proof fn swaps_only_rearrange(current: [Declaration], changes: Edit, count: Int)
 }
 
 // Two parents stay in sequence through the swaps from `start` on, if none of those exchanges them.
-proof fn other_pairs_keep_their_sequence(
+internal proof fn other_pairs_keep_their_sequence(
   current: [Declaration],
   changes: Edit,
   start: Int,
