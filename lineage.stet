@@ -8,9 +8,9 @@ pub module
 // A mistake in the declarations has to come back as a Problem, and never as a crash.
 must not panic
 
-part building, lookups, reading, edits, mending, report
-part terms/hierarchy, terms/building, terms/edits, terms/mending
-part proofs/edits, proofs/lineage, proofs/mending, proofs/report
+part building, lookups, reading, edits, mending, report, comparison, shortcuts
+part terms/hierarchy, terms/building, terms/edits, terms/mending, terms/report
+part proofs/lineage, proofs/edits, proofs/mending, proofs/comparison, proofs/shortcuts
 
 import ./conflict { is_declared_in, is_explained, resolves, with_swap }
 import ./cycles { depth_first, is_cycle }
