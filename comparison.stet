@@ -4,22 +4,27 @@
 // its `must not panic`.
 part of lineage
 
+// A report lists the nodes that only one hierarchy has. For a node that both have, it lists the
+// order if that differs, and each key whose suppliers differ.
+//
+// Only the nodes and keys that are in doubt are compared. shortcuts.stet chooses those, and is
+// proved to leave out none that changed.
 fn compare(before: Hierarchy, after: Hierarchy) -> Report {
   claim is_report_on(before, after, result)
 
-  rekeyed = find_rekeyed(before, after)
-  affected = find_affected(before, after, rekeyed)
-  proof the_rest_are_unchanged(before, after, rekeyed, affected)
-  var orders = List<OrderChange>(), suppliers = List<SupplierChange>(), compared = Compared()
-  for done, name in affected {
-    invariant are_order_changes(before, after, affected[..done], orders)
+  var comparison = Comparison.new(before, after)
+  nodes = comparison.nodes_in_doubt()
+  proof the_rest_are_unchanged(before, after, comparison.rekeyed, nodes)
+  var orders = List<OrderChange>(), suppliers = List<SupplierChange>()
+  for done, name in nodes {
+    invariant are_order_changes(before, after, nodes[..done], orders)
 
     // The names are sorted, so each node's changes belong at the end.
-    invariant are_supplier_changes(before, after, affected[..done], suppliers)
+    invariant are_supplier_changes(before, after, nodes[..done], suppliers)
 
-    if order_change(before, after, name) is some(change) { orders.push(change) }
-    changes = supplier_changes(before, after, rekeyed, edit compared, name)
-    proof one_more_node(before, after, affected[..done], suppliers, name, changes)
+    if comparison.order_change(name) is some(change) { orders.push(change) }
+    changes = comparison.supplier_changes(name)
+    proof one_more_node(before, after, nodes[..done], suppliers, name, changes)
     suppliers.append(changes)
   }
 
@@ -37,36 +42,26 @@ fn Hierarchy.names_not_in(self, other: Hierarchy) -> List<Text> {
   @ids.filter((name, _) => not other.has(name)).keys().sorted()
 }
 
-fn order_change(before: Hierarchy, after: Hierarchy, node: Str) -> OrderChange? {
-  proved require before.ids.has(node), after.ids.has(node)
+fn Comparison.order_change(self, node: Str) -> OrderChange? {
+  proved require @before.ids.has(node), @after.ids.has(node)
   claim every change: OrderChange {
-    (result == change) == (change.node == node and is_order_change(before, after, change))
+    (result == change) == (change.node == node and is_order_change(@before, @after, change))
   }
 
-  change = OrderChange { node, before: before.known_order(node), after: after.known_order(node) }
+  change = OrderChange { node, before: @before.known_order(node), after: @after.known_order(node) }
   if change.before == change.after { none } else { change }
 }
 
-fn supplier_changes(
-  before: Hierarchy,
-  after: Hierarchy,
-  rekeyed: Rekeyed,
-  edit compared: Compared,
-  node: Str,
-) -> List<SupplierChange> {
-  proved require before.ids.has(node),
-    after.ids.has(node),
-    covers_key_changes(before, after, rekeyed),
-    are_compared(before, after, compared)
-  claim are_supplier_changes(before, after, [node], result)
-  claim are_compared(before, after, compared)
+fn Comparison.supplier_changes(edit self, node: Str) -> List<SupplierChange> {
+  proved require @before.ids.has(node), @after.ids.has(node)
+  claim are_supplier_changes(@before, @after, [node], result)
 
-  old_order = before.known_order(node)
-  new_order = after.known_order(node)
-  keys = keys_in_doubt(before, after, rekeyed, edit compared, old_order, new_order)
+  old_order = @before.known_order(node)
+  new_order = @after.known_order(node)
+  keys = @keys_in_doubt(old_order, new_order)
   if keys.is_empty() { return [] }
-  old_suppliers = before.suppliers_by_key(old_order, keys)
-  new_suppliers = after.suppliers_by_key(new_order, keys)
+  old_suppliers = @before.suppliers_by_key(old_order, keys)
+  new_suppliers = @after.suppliers_by_key(new_order, keys)
   changes = keys.keys().sorted().map(key => SupplierChange {
     node,
     key,
@@ -76,8 +71,8 @@ fn supplier_changes(
 
   prove every change in changes {
     change.node == node
-      and change.before == before.suppliers_in(old_order, change.key)
-      and change.after == after.suppliers_in(new_order, change.key)
+      and change.before == @before.suppliers_in(old_order, change.key)
+      and change.after == @after.suppliers_in(new_order, change.key)
   }
 
   prove every key in keys {
@@ -85,7 +80,7 @@ fn supplier_changes(
   }
 
   prove are_sorted_by_key(changes)
-  proof real_changes_remain(before, after, node, keys, changes)
+  proof real_changes_remain(@before, @after, node, keys, changes)
   changes.filter(change => change.before != change.after)
 }
 
