@@ -141,7 +141,7 @@ pub fn Hierarchy.add(edit self, declaration: Declaration) fails Problem {
   }
 
   order = linearize(id, parents, parent_orders) else {
-    family = ancestry(@nodes, name, parents)
+    family = family_of(@nodes, name, parents)
     prove renamed(names_of(@nodes), parents) == declaration.parents
     prove every declarations: List<Declaration> {
       if @are_among(declarations, declaration) { is_declared_in(declarations, family) }

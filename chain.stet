@@ -1,7 +1,8 @@
 // Finds the declarations behind a conflict.
 //
 // Each pair of neighbors in a lookup order is there because some node extends a parent, lists two
-// parents, or broke a tie as it merged. A merge gets stuck only if such facts form a cycle.
+// parents, or merged its parents' orders that way. A merge gets stuck only if such facts form a
+// cycle.
 
 part proofs/chain
 
@@ -14,29 +15,28 @@ import ./ordering {
   are_below, are_neighbors, comes_before, has_no_repeats, keeps, neighbors_suffice, were_neighbors,
 }
 
-// Why one node has to come before another.
+// Why one node has to come before another. Each becomes the `Reason` of the same name.
 pub type Cause =
   // `by` is the earlier node, and the later is its parent.
   | extends
   // Both are parents of `by`.
   | listed
   // The merge for `by` could have taken either, and took the one from its earlier parent.
-  | tie
+  | merged
 
 pub data Fact { before: Id, after: Id, by: Id, cause: Cause }
 
 // The facts, by their `before` and `after`. One reason is enough for a pair, so the first is kept.
 type Facts = Map<(Id, Id), Fact>
 
-// Returns facts that lead from a node back to itself, and pass no node twice. The family is the
-// `ancestry` of a refused node.
+// Returns facts that lead from a node back to itself, and pass no node twice.
 pub fn find_chain(family: [Node]) -> List<Fact> {
   proved require is_family(family)
   claim is_chain(family, result)
 
   var facts = written_facts(family)
 
-  // What was written down is easier to follow than a tie, so ties are a last resort.
+  // What was written down is easier to follow than a merge, so `:merged` facts are a last resort.
   if find_cycle(facts, family.size) is some(cycle) { return join_runs(family, cycle) }
 
   // Parents go first, so a pair that's still new wasn't in any list that its node merged.
@@ -44,8 +44,8 @@ pub fn find_chain(family: [Node]) -> List<Fact> {
     invariant are_true(family, facts) and has_written(family, facts)
     invariant every earlier in 0..id { has_neighbors(facts, family[earlier].order) }
 
-    proof new_pairs_are_ties(family, facts, id)
-    add_neighbors(edit facts, node.order, id, :tie)
+    proof new_pairs_are_merged(family, facts, id)
+    add_neighbors(edit facts, node.order, id, :merged)
   }
 
   proof no_order_keeps_the_facts(family, facts)
@@ -178,7 +178,7 @@ pub spec fn is_true(family: [Node], fact: Fact) -> Bool {
   0 <= before < family.size and 0 <= after < family.size and match cause {
     :extends => by == before and node.parents.has(after)
     :listed => comes_before(node.parents, before, after)
-    :tie => are_neighbors(node.order, before, after)
+    :merged => are_neighbors(node.order, before, after)
       and not any_parent_has_both(family, node, before, after)
       and first_parent_with(family, node, before) is some(first)
       and first_parent_with(family, node, after) is some(second)

@@ -42,7 +42,7 @@ pub type Reason =
 // `parents` is the whole list once that's done.
 pub data Swap { node: Text, first: Text, second: Text, parents: List<Text> }
 
-// The family is the `ancestry` of a refused node.
+// Explains why the last member of a family was refused.
 pub fn explain(family: [Node]) -> Conflict {
   proved require is_family(family)
   claim result.node == family[family.size - 1].name
@@ -77,7 +77,8 @@ fn link_for(family: [Node], fact: Fact) -> Link {
   reason: Reason = match fact.cause {
     :extends => :extends
     :listed => :listed
-    :tie => :merged(parent_with(family, node, fact.before), parent_with(family, node, fact.after))
+    :merged =>
+      :merged(parent_with(family, node, fact.before), parent_with(family, node, fact.after))
   }
 
   Link {

@@ -21,7 +21,7 @@ import ./declared {
 import ./merge { keeps_all }
 import ./names { all_shown, shown }
 import ./node {
-  Id, Node, ancestry, has_no_repeated_ids, is_sound, linearize, lists_to_merge, names_of,
+  Id, Node, family_of, has_no_repeated_ids, is_sound, linearize, lists_to_merge, names_of,
   order_is_stored, parent_lists, stays_sound,
 }
 import ./ordering {

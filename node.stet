@@ -1,6 +1,6 @@
 // How a hierarchy stores its nodes.
 
-part proofs/node, proofs/ancestry
+part proofs/node, proofs/family
 
 import ./merge {
   adds_nothing, c3, c3_adds_nothing, c3_ignores_names, c3_keeps_all, counts_fit_without_repeats,
@@ -32,11 +32,11 @@ pub fn linearize(id: Id, parents: [Id], take parent_orders: List<[Id]>) -> List<
   [id] + ancestors
 }
 
-// A refused node and its ancestors, numbered afresh and without their keys. The refused node is
-// last, and its order is empty.
-pub fn ancestry(nodes: [Node], name: Str, parents: [Id]) -> List<Node> {
+// A family is a refused node and its ancestors, numbered afresh and without their keys. The refused
+// node is last, and its order is empty.
+pub fn family_of(nodes: [Node], name: Str, parents: [Id]) -> List<Node> {
   proved require is_refused(nodes, name, parents)
-  claim is_family(result) and is_ancestry(result, nodes, name, parents)
+  claim is_family(result) and is_family_of(result, nodes, name, parents)
 
   kept = ancestor_ids(nodes, parents)
   proof ancestors_are_closed(nodes, parents, kept)
@@ -160,7 +160,7 @@ pub spec fn is_family(family: [Node]) -> Bool {
 }
 
 // Going by names, the last of the family is the one described, and the others are among the nodes.
-pub spec fn is_ancestry(family: [Node], nodes: [Node], name: Str, parents: [Id]) -> Bool {
+pub spec fn is_family_of(family: [Node], nodes: [Node], name: Str, parents: [Id]) -> Bool {
   refused = family.last() else return false
   refused.name == name
     and renamed(names_of(family), refused.parents) == renamed(names_of(nodes), parents)

@@ -1,4 +1,8 @@
 // Finds the swaps of two neighboring parents that resolve a conflict.
+//
+// An `Exchange` is any such change, given by ids and a position, whether it helps or not. A fix is
+// an exchange that gives the refused node an order. A `Swap` gives the same change by names, for
+// the caller. conflict.stet makes one from each fix, and a caller may write others by hand.
 
 part proofs/swaps
 
@@ -14,9 +18,8 @@ import ./ordering { are_below, comes_before, has_no_repeats, keeps, no_order_kee
 // Exchanges a node's parents at `at` and `at + 1`.
 pub data Exchange { node: Id, at: Size }
 
-// Returns each exchange that would by itself give the whole family orders, with descendants before
-// their ancestors, and later parents before earlier ones. The family is the `ancestry` of a refused
-// node.
+// Returns every fix, with descendants before their ancestors, and later parents before earlier
+// ones.
 pub fn find_fixes(family: [Node], chain: [Fact]) -> List<Exchange> {
   proved require is_family(family), is_chain(family, chain)
   claim every exchange in result { is_fix(family, exchange) }
@@ -38,7 +41,7 @@ pub fn find_fixes(family: [Node], chain: [Fact]) -> List<Exchange> {
       if is_fix(family, each) { fixes.has(each) }
     }
 
-    if resolves(family, exchange) { fixes.push(exchange) }
+    if passes_trial(family, exchange) { fixes.push(exchange) }
   }
 
   spec unsorted = fixes
@@ -59,11 +62,11 @@ fn candidates(family: [Node], chain: [Fact]) -> List<Exchange> {
   }
 
   proof parents_are_members(family)
-  var found = Set<Exchange>(), behind_ties = Set<Id>()
+  var found = Set<Exchange>(), behind_merges = Set<Id>()
   for done, fact in chain {
     invariant every exchange in found { is_exchange(family, exchange) }
-    invariant every id in behind_ties { 0 <= id < family.size }
-    invariant every earlier in chain[..done] { is_covered(family, earlier, found, behind_ties) }
+    invariant every id in behind_merges { 0 <= id < family.size }
+    invariant every earlier in chain[..done] { is_covered(family, earlier, found, behind_merges) }
 
     node = family[fact.by]
     match fact.cause {
@@ -72,18 +75,18 @@ fn candidates(family: [Node], chain: [Fact]) -> List<Exchange> {
         at = node.parents.find(fact.before) else never
         if node.parents[at + 1] == fact.after { found.add(Exchange { node: fact.by, at }) }
       }
-      // A change to any list that went into a merge may break its tie the other way.
-      :tie => behind_ties.extend(node.order)
+      // A change to any list that went into a merge may have it take the other node first.
+      :merged => behind_merges.extend(node.order)
     }
   }
 
   spec listed = found
-  for id in behind_ties {
+  for id in behind_merges {
     invariant every exchange in found { is_exchange(family, exchange) }
     invariant every exchange in listed { found.has(exchange) }
     invariant every exchange: Exchange {
       if is_exchange(family, exchange)
-          and behind_ties.has(exchange.node)
+          and behind_merges.has(exchange.node)
           and not _rest.has(exchange.node) {
         found.has(exchange)
       }
@@ -104,7 +107,7 @@ fn candidates(family: [Node], chain: [Fact]) -> List<Exchange> {
 
 // Makes the exchange, and merges again for that node and each of its descendants, of which the
 // refused node is the last.
-fn resolves(family: [Node], exchange: Exchange) -> Bool {
+fn passes_trial(family: [Node], exchange: Exchange) -> Bool {
   proved require is_family(family), is_exchange(family, exchange)
   claim result == is_fix(family, exchange)
 

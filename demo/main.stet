@@ -1,5 +1,6 @@
 // A program that uses the package. It looks up a theme's settings, and then adds a theme whose
-// parents disagree and mends it with a suggested swap.
+// parents disagree. It shows the conflict, and repeats the edit with a suggested swap that it
+// appends by hand.
 import lineage { Declaration, Edit, Hierarchy }
 
 fn declare_themes() -> List<Declaration> {

@@ -1,6 +1,6 @@
 import system { FakeLog, FakeStdout }
 
-test "the demo looks up keys, and mends its conflict" {
+test "the demo looks up keys, and resolves its conflict with a suggested swap" {
   var stdout = FakeStdout.new()
   code = with Console = edit stdout, Log = FakeLog.new() { main() }
   expect code == 0

@@ -65,20 +65,20 @@ pub proof fn parents_are_members(family: [Node]) {
   }
 }
 
-proof fn new_pairs_are_ties(family: [Node], facts: Facts, id: Id) {
+proof fn new_pairs_are_merged(family: [Node], facts: Facts, id: Id) {
   require is_family(family), 0 <= id < family.size, has_written(family, facts)
   require every earlier in 0..id { has_neighbors(facts, family[earlier].order) }
 
   spec order = family[id].order
   claim every at in 1..order.size {
     facts.has((order[at - 1], order[at]))
-      or is_true(family, Fact { before: order[at - 1], after: order[at], by: id, cause: :tie })
+      or is_true(family, Fact { before: order[at - 1], after: order[at], by: id, cause: :merged })
   } by {
-    if not facts.has((order[at - 1], order[at])) { is_a_tie(family, facts, id, at) }
+    if not facts.has((order[at - 1], order[at])) { pair_is_merged(family, facts, id, at) }
   }
 }
 
-proof fn is_a_tie(family: [Node], facts: Facts, id: Id, at: Int) {
+proof fn pair_is_merged(family: [Node], facts: Facts, id: Id, at: Int) {
   require is_family(family), 0 <= id < family.size - 1, has_written(family, facts)
   require every earlier in 0..id { has_neighbors(facts, family[earlier].order) }
   require 0 < at < family[id].order.size,
@@ -87,7 +87,7 @@ proof fn is_a_tie(family: [Node], facts: Facts, id: Id, at: Int) {
     before: family[id].order[at - 1],
     after: family[id].order[at],
     by: id,
-    cause: :tie,
+    cause: :merged,
   })
 
   node = family[id]

@@ -148,7 +148,7 @@ spec fn is_link_for(family: [Node], fact: Fact, link: Link) -> Bool {
     and match link.reason {
       :extends => fact.cause is :extends
       :listed => fact.cause is :listed
-      :merged(first, second) => fact.cause is :tie
+      :merged(first, second) => fact.cause is :merged
         and is_name_of(family, node, first_parent_with(family, node, fact.before), first)
         and is_name_of(family, node, first_parent_with(family, node, fact.after), second)
     }

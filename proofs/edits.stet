@@ -75,8 +75,9 @@ internal proof fn there_is_one_outcome(
   same_members_sorted(a, b, (x, y) => x.name < y.name)
 }
 
-// The swap's two parents, and all in its list, are among those that its node was declared with.
-spec fn is_rearrangement(all: [Declaration], swap: Swap) -> Bool {
+// The swap's two parents, and all in its list, are among those that its node was declared with. So
+// mending has only so many pairs to exchange.
+spec fn is_of_declared_parents(all: [Declaration], swap: Swap) -> Bool {
   swap.parents.has(swap.first) and swap.parents.has(swap.second) and any each in all {
     each.name == swap.node and has_only(swap.parents, each.parents)
   }
@@ -86,16 +87,16 @@ spec fn has_only(list: [Text], items: [Text]) -> Bool {
   every item in list { items.has(item) }
 }
 
-internal proof fn swaps_only_rearrange(current: [Declaration], changes: Edit, count: Int) {
+internal proof fn swaps_are_of_declared_parents(current: [Declaration], changes: Edit, count: Int) {
   require can_be_made(current, changes), 0 <= count <= changes.swaps.size
   claim every swap in changes.swaps[..count] {
-    is_rearrangement(current + changes.declarations, swap)
+    is_of_declared_parents(current + changes.declarations, swap)
   }
 
   decreases count
 
   if count == 0 { return }
-  swaps_only_rearrange(current, changes, count - 1)
+  swaps_are_of_declared_parents(current, changes, count - 1)
   swap = changes.swaps[count - 1]
   earlier = changes.swaps[..count - 1]
   all = current + changes.declarations

@@ -52,7 +52,7 @@ spec fn pairs_in(each: Declaration) -> [(Text, Text, Text)] {
 }
 
 proof fn pair_is_listed(all: [Declaration], swap: Swap) {
-  require is_rearrangement(all, swap)
+  require is_of_declared_parents(all, swap)
   claim parent_pairs(all).has((swap.node, swap.first, swap.second))
 
   each = all.first_where(one => {
@@ -79,7 +79,7 @@ proof fn pairs_run_out(hierarchy: Hierarchy, changes: Edit, retry: Edit) {
     a_suggested_swap_works(current, tried, found, last, retry)
   }
 
-  swaps_only_rearrange(current, retry, retry.swaps.size)
+  swaps_are_of_declared_parents(current, retry, retry.swaps.size)
   made_swaps_are_allowed(hierarchy, changes, retry)
   prove every swap in made { parent_pairs(all).has((swap.node, swap.first, swap.second)) } by {
     pair_is_listed(all, swap)

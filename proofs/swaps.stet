@@ -84,13 +84,18 @@ spec fn may_break(family: [Node], exchange: Exchange, fact: Fact) -> Bool {
     :listed => exchange.node == fact.by
       and node.parents.get(exchange.at) == fact.before
       and node.parents.get(exchange.at + 1) == fact.after
-    :tie => node.order.has(exchange.node)
+    :merged => node.order.has(exchange.node)
   }
 }
 
-spec fn is_covered(family: [Node], fact: Fact, found: Set<Exchange>, behind_ties: Set<Id>) -> Bool {
+spec fn is_covered(
+  family: [Node],
+  fact: Fact,
+  found: Set<Exchange>,
+  behind_merges: Set<Id>,
+) -> Bool {
   every exchange: Exchange {
-    if may_break(family, exchange, fact) { found.has(exchange) or behind_ties.has(exchange.node) }
+    if may_break(family, exchange, fact) { found.has(exchange) or behind_merges.has(exchange.node) }
   }
 }
 
@@ -126,7 +131,7 @@ proof fn fact_is_kept(family: [Node], exchange: Exchange, fact: Fact) {
   lists = parents_after(family, exchange)
   keeps_an_ancestors_order(family, exchange, fact.by, family.size - 1)
   order_keeps_its_lists(lists, fact.by)
-  if fact.cause is :tie { keeps_its_order(family, exchange, fact.by) }
+  if fact.cause is :merged { keeps_its_order(family, exchange, fact.by) }
   prove comes_before(order_from(lists, fact.by), fact.before, fact.after)
 }
 

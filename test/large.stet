@@ -48,9 +48,9 @@ fn long_chain(size: Int) -> Bool {
   conflict.chain.size == size and conflict.swaps.size == 1
 }
 
-// In the next three, many swaps have to be tried. This conflict comes from a tie above diamonds,
-// and any of their swaps might break it.
-fn tie_above_diamonds(size: Int) -> Bool {
+// In the next three, many swaps have to be tried. This conflict has a `:merged` link above
+// diamonds, and any of their swaps might break it.
+fn merged_above_diamonds(size: Int) -> Bool {
   var all: List<Declaration> = [node("top0"), node("other")]
   for i in 0..size {
     all.push(node("left{i}", ["top{i}"]))
@@ -58,14 +58,14 @@ fn tie_above_diamonds(size: Int) -> Bool {
     all.push(node("top{i + 1}", ["left{i}", "right{i}"]))
   }
 
-  all.push(node("tied", ["top{size}", "other"]))
+  all.push(node("merger", ["top{size}", "other"]))
   all.push(node("opposed", ["other", "top0"]))
-  all.push(node("child", ["tied", "opposed"]))
-  conflict_in(all).swaps.map(swap => swap.node).sorted() == ["opposed", "tied"]
+  all.push(node("child", ["merger", "opposed"]))
+  conflict_in(all).swaps.map(swap => swap.node).sorted() == ["merger", "opposed"]
 }
 
 // Each layer lists all of those below it, so every trial has many long lists to merge.
-fn tie_above_layers(size: Int) -> Bool {
+fn merged_above_layers(size: Int) -> Bool {
   mixins = numbered("mixin", size)
   var all = mixins.map(name => node(name)) + [node("bundle", mixins), node("other")]
   var below: List<Text> = ["bundle"]
@@ -74,13 +74,13 @@ fn tie_above_layers(size: Int) -> Bool {
     below.insert(0, "layer{i}")
   }
 
-  all.push(node("tied", [below[0], "other"]))
+  all.push(node("merger", [below[0], "other"]))
   all.push(node("opposed", ["other", mixins[size - 1]]))
-  all.push(node("child", ["tied", "opposed"]))
-  conflict_in(all).swaps.map(swap => swap.node).sorted() == ["opposed", "tied"]
+  all.push(node("child", ["merger", "opposed"]))
+  conflict_in(all).swaps.map(swap => swap.node).sorted() == ["merger", "opposed"]
 }
 
-// There's no tie here, but each link of a long chain has a swap of its own.
+// There's no `:merged` link here, but each link of a long chain has a swap of its own.
 fn ring_of_pairs(size: Int) -> Bool {
   pairs = List.filled_by(size, i => node("pair{i}", ["n{i}", "n{(i + 1) % size}"]))
   child = node("child", pairs.map(pair => pair.name))
@@ -102,7 +102,7 @@ fn main() {
   time_shape("many parents", 5_000 * scale, many_parents)
   time_shape("a long cycle", 100_000 * scale, long_cycle)
   time_shape("a long chain", 2_000 * scale, long_chain)
-  time_shape("a tie above diamonds", 100 * scale, tie_above_diamonds)
-  time_shape("a tie above layers", 40 * scale, tie_above_layers)
+  time_shape("a merged link above diamonds", 100 * scale, merged_above_diamonds)
+  time_shape("a merged link above layers", 40 * scale, merged_above_layers)
   time_shape("a ring of pairs", 300 * scale, ring_of_pairs)
 }

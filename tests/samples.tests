@@ -52,7 +52,7 @@ pub fn each_random_node<E>(seed: u64, visit: fn([Declaration], Declaration) fail
     var parents = accepted.map(each => each.name)
     rng.shuffle(edit parents)
 
-    // Ties need unrelated nodes, so the first few have no parents.
+    // A `:merged` link needs unrelated nodes, so the first few have no parents.
     parents.truncate(if number < 6 { 0 } else { 1 + rng.below(4) })
 
     // A parent that's listed before its own child is the commonest conflict by far. Listing the

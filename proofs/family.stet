@@ -96,7 +96,7 @@ proof fn renumbering_keeps_all(
   require family[kept.size].name == name, family[kept.size].order == []
   require is_renumbered(kept, family[kept.size].parents, parents)
   claim is_family(family)
-  claim is_ancestry(family, nodes, name, parents)
+  claim is_family_of(family, nodes, name, parents)
 
   refused = family[kept.size]
   prove every id in 0..kept.size { is_sound(family, id) } by {
