@@ -204,8 +204,13 @@ pub spec fn is_involved(declarations: [Declaration], name: Text, other: Text) ->
 
 // The swap is of two neighbors, and once it's made, the node has an order.
 pub spec fn resolves(declarations: [Declaration], name: Str, swap: Swap) -> Bool {
-  parents = parents_of(declarations, swap.node)
-  has_order(with_swap(declarations, swap), name) and any at in 0..parents.size - 1 {
+  has_order(with_swap(declarations, swap), name)
+    and is_swap_of(swap, parents_of(declarations, swap.node))
+}
+
+// Exchanging the swap's two neighbors in these parents gives exactly its list.
+pub spec fn is_swap_of(swap: Swap, parents: [Text]) -> Bool {
+  any at in 0..parents.size - 1 {
     parents[at] == swap.first
       and parents[at + 1] == swap.second
       and swap.parents == swapped(parents, at)

@@ -12,7 +12,7 @@ part building, lookups, reading, edits, mending, report, comparison, shortcuts
 part terms/hierarchy, terms/building, terms/edits, terms/mending, terms/report
 part proofs/lineage, proofs/edits, proofs/mending, proofs/comparison, proofs/shortcuts
 
-import ./conflict { is_declared_in, is_explained, resolves, with_swap }
+import ./conflict { is_declared_in, is_explained, is_swap_of, with_swap }
 import ./cycles { depth_first, is_cycle }
 import ./declared {
   a_bad_parent_leaves_no_order, a_cycle_has_no_order, extend_in_a_cycle, has_order,
@@ -25,7 +25,7 @@ import ./node {
   order_is_stored, parent_lists, stays_sound,
 }
 import ./ordering {
-  are_below, comes_before, has_no_repeats, has_twice, is_ascending, keeps, renamed, swapped,
+  are_below, comes_before, has_no_repeats, has_twice, is_ascending, keeps, renamed,
 }
 
 pub type Conflict = conflict.Conflict

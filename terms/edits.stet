@@ -77,14 +77,6 @@ spec fn first_swaps_fit(current: [Declaration], changes: Edit, count: Int) -> Bo
   }
 }
 
-spec fn is_swap_of(swap: Swap, parents: [Text]) -> Bool {
-  any at in 0..parents.size - 1 {
-    parents[at] == swap.first
-      and parents[at + 1] == swap.second
-      and swap.parents == swapped(parents, at)
-  }
-}
-
 spec fn declaration_in(declarations: [Declaration], name: Str) -> Declaration? {
   declarations[try declarations.find_where(each => each.name == name)]
 }
