@@ -1,7 +1,7 @@
 // Works out the report on an edit, by comparing the hierarchies from before and after it.
 //
-// The preconditions here read `ids` and don't call `has`. If they did, an importer couldn't prove
-// its `must not panic`.
+// For importers: the preconditions here and in shortcuts.stet read `ids`, because `must not panic`
+// can't be proved if they call `Hierarchy.has`.
 part of lineage
 
 // A report lists the nodes that only one hierarchy has. For a node that both have, it lists the

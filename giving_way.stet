@@ -23,15 +23,19 @@ pub fn rank(family: [Node], chosen: Set<Id>) -> List<Int> {
     }
   }
 
-  // The refused node has no order, but it's met first.
-  var ranks = List.filled(family.size, 0)
+  // The refused node descends from all the others, so it has to be first if it's chosen. But its
+  // order is empty, so `descendants` makes nobody wait for it. It's first only because the search
+  // meets it first.
+  var ranks = List.filled(family.size, 0), placed = 0
   while waiting.find_where(id => descendants.get(id)?.is_empty() else true) is some(at) {
-    // Without this, an importer couldn't prove its `must not panic`.
+    // For importers: `must not panic` needs this invariant, though the package's own proof doesn't.
+    // Only this comment keeps `stet prove --prune` from removing it.
     invariant are_below(waiting, family.size) and ranks.size == family.size
     decreases waiting.size
 
     id = waiting.remove(at)
-    ranks[id] = chosen.size - waiting.size
+    placed += 1
+    ranks[id] = placed
     for ancestor in family[id].order {
       if edit descendants.get(ancestor) is some(left) { left.swap_remove(id) }
     }

@@ -42,7 +42,8 @@ pub fn merge(lists: [[Int]]) -> List<Int>? {
 // tail for every head.
 type TailCounts = Map<Int, Int>
 
-// If a precondition made this call itself, an importer couldn't prove its `must not panic`.
+// For importers: this is a constant because `must not panic` can't be proved if a precondition
+// calls `Int.max_value` itself.
 const max_count = Int.max_value()
 
 fn count_tails(lists: [[Int]]) -> TailCounts {

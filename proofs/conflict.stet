@@ -78,6 +78,8 @@ proof fn fixes_resolve(
   swaps: [Swap],
 ) {
   require is_family(family), is_declared_in(declarations, family), swaps.size == fixes.size
+
+  // For importers: this is only passed on to `is_listed`, which says why.
   require family.size <= 1 << 48
   require every at, exchange in fixes {
     is_fix(family, exchange) and is_swap_for(family, exchange, swaps[at])
@@ -111,8 +113,8 @@ proof fn is_listed(
 ) {
   require is_family(family), is_declared_in(declarations, family), swaps.size == fixes.size
 
-  // A member's position has to fit in an Exchange. Any list that code can hold is this short, but
-  // an importer with `must terminate` doesn't take that for granted.
+  // For importers: a member's position has to fit in an Exchange. Any list that code can hold is
+  // this short, but the proof of `must terminate` doesn't take that for granted.
   require family.size <= 1 << 48
   require every at, exchange in fixes { is_swap_for(family, exchange, swaps[at]) }
   require every exchange: Exchange {

@@ -2,6 +2,8 @@
 # Adds the package to a new program that asks for Stet's strictest checks, and proves that program.
 # An importer proves the claims again and takes less for granted, so it can fail where the package's
 # own `stet prove` passes. With an empty cache, this takes a minute or two.
+#
+# The gate doesn't run it, so run it yourself after you change code or proofs, and after pruning.
 set -eu
 
 package=$(cd "$(dirname "$0")/.." && pwd)
