@@ -98,8 +98,6 @@ proof fn pair_is_merged(family: [Node], facts: Facts, id: Id, at: Int) {
     lists[k] == family[parent].order and is_sound(family, parent)
   }
 
-  prove lists.size == node.parents.size + 1 and lists[node.parents.size] == node.parents
-
   // The node's first ancestor is a parent, which isn't a new pair.
   c3_starts_with_a_head(lists, node.order[1..])
   c3_breaks_ties(lists, node.order[1..], at - 1)

@@ -80,6 +80,8 @@ proof fn pairs_run_out(hierarchy: Hierarchy, changes: Edit, retry: Edit) {
   }
 
   swaps_are_of_declared_parents(current, retry, retry.swaps.size)
+
+  // No pair is exchanged twice, so there can't be more swaps than pairs.
   made_swaps_are_allowed(hierarchy, changes, retry)
   prove every swap in made { parent_pairs(all).has((swap.node, swap.first, swap.second)) } by {
     pair_is_listed(all, swap)
